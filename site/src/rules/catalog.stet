@@ -1,0 +1,64 @@
+// What the workshop keeps in stock. Lengths are in centimeters.
+import json { Json }
+
+// A frame's wires are arcs round a hub between the shoulder blades. The first is `hub_radius` from
+// the hub, and each of the others is `ring_spacing` further out. The hub stands `standoff` behind
+// the wearer's back. `grams` covers the harness, the hub and the spokes, but not the wires.
+pub table Frame | label: Str | degrees: Int | hub_radius: Int | ring_spacing: Int | standoff: Int
+    | grams: Int {
+  crest     | "Crest"     | 120 | 22 | 13 | 8  | 1000
+  half_moon | "Half moon" | 180 | 20 | 10 | 10 | 1200
+  shell     | "Shell"     | 220 | 18 | 11 | 12 | 1400
+  sunburst  | "Sunburst"  | 280 | 18 | 9  | 15 | 1700
+}
+
+// `width` is across the widest part of the vane. A ring should look solid up to `solid_percent` of
+// its plumes' length. Beyond that, the tips are meant to stand apart.
+pub table Feather | label: Str | shortest: Int | longest: Int | width: Int | solid_percent: Int
+    | milligrams_per_cm: Int {
+  goose    | "Goose"    | 15 | 35  | 7  | 65 | 90
+  rooster  | "Rooster"  | 25 | 50  | 7  | 55 | 70
+  ostrich  | "Ostrich"  | 35 | 80  | 20 | 75 | 190
+  peacock  | "Peacock"  | 50 | 110 | 12 | 55 | 80
+  pheasant | "Pheasant" | 50 | 130 | 6  | 40 | 120
+}
+
+// What's glued to the end of each plume in a ring.
+pub table Tip | label: Str | milligrams: Int {
+  bare        | "Bare"     | 0
+  crystal     | "Crystal"  | 3000
+  mirror      | "Mirror"   | 7000
+}
+
+// `behind` is how far a trimming hangs behind the wearer's back. The collar is worn on the chest,
+// so it pulls the other way.
+pub table Trimming | label: Str       | grams: Int | behind: Int {
+  medallion        | "Gold medallion" | 320        | 18
+  fringe           | "Bead fringe"    | 450        | 14
+  lights           | "Fairy lights"   | 380        | 16
+  collar           | "Jeweled collar" | 600        | -22
+}
+
+pub table Dye | label: Str   | color: Literal {
+  white       | "White"      | "#f7f3ea"
+  canary      | "Canary"     | "#ffe03d"
+  gold        | "Gold"       | "#f5ae1b"
+  tangerine   | "Tangerine"  | "#fb7417"
+  scarlet     | "Scarlet"    | "#e3242b"
+  wine        | "Wine"       | "#8f1440"
+  rose        | "Rose"       | "#ff9ec4"
+  fuchsia     | "Fuchsia"    | "#ec2a8f"
+  violet      | "Violet"     | "#8440d6"
+  royal       | "Royal blue" | "#2250d8"
+  sky         | "Sky blue"   | "#72c6fa"
+  turquoise   | "Turquoise"  | "#12bfb8"
+  emerald     | "Emerald"    | "#0c9a52"
+  lime        | "Lime"       | "#a2dc34"
+  black       | "Black"      | "#26222c"
+}
+
+pub Frame is Json
+pub Feather is Json
+pub Tip is Json
+pub Trimming is Json
+pub Dye is Json

@@ -1,0 +1,71 @@
+// The designer's choices. Everything else on the page is worked out from these.
+import json { Json }
+import ./catalog { Dye, Feather, Frame, Tip, Trimming }
+
+pub const max_rings = 6
+pub const max_colors = 8
+pub const min_sockets = 3
+pub const max_sockets = 61
+pub const max_band = 8
+pub const max_lean = 30
+
+pub type SocketCount = Int where min_sockets <= it <= max_sockets
+pub type Length = Int where 15 <= it <= 130
+pub type Band = Int where 1 <= it <= max_band
+pub type Lean = Int where 0 <= it <= max_lean
+pub type Colors = List<Dye> where 1 <= it.size <= max_colors
+pub type Rings = List<Ring> where 1 <= it.size <= max_rings
+
+// The outline that a ring's tips are cut to.
+pub table Edge | label: Str {
+  smooth       | "Smooth"
+  staggered    | "Staggered"
+  points       | "Points"
+}
+
+pub data Ring {
+  feather: Feather,
+  sockets: SocketCount,
+  // Lengths change evenly from the center to each end. A symmetrical design ignores the right one.
+  left_length: Length,
+  center_length: Length,
+  right_length: Length,
+  colors: Colors,
+  // How many plumes in a row get each color of the sequence.
+  band: Band = 1,
+  edge: Edge = :smooth,
+  tip: Tip = :bare,
+  // The plumes that were colored by hand, by their socket's place.
+  painted: Map<Int, Dye> = Map(),
+}
+
+pub data Design {
+  name: Text,
+  frame: Frame,
+  // The first ring is the innermost, and the nearest to the wearer.
+  rings: Rings,
+  is_symmetrical: Bool = true,
+  // How many degrees the fan leans back from upright.
+  lean: Lean = 10,
+  trimmings: List<Trimming> = [],
+}
+
+pub Edge is Json
+pub Ring is Json
+pub Design is Json
+
+// A ring whose two ends have the same length.
+pub fn Ring.new(
+  feather: Feather,
+  sockets: SocketCount,
+  center: Length,
+  ends: Length,
+  colors: Colors,
+) -> Ring {
+  Ring { feather, sockets, left_length: ends, center_length: center, right_length: ends, colors }
+}
+
+// The nearest length that this ring's feather comes in.
+pub fn Ring.available(self, length: Int) -> Length {
+  length.clamp(@feather.shortest, @feather.longest)
+}
