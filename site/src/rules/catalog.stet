@@ -12,8 +12,8 @@ pub table Frame | label: Str | degrees: Int | hub_radius: Int | ring_spacing: In
   sunburst  | "Sunburst"  | 280 | 18 | 9  | 15 | 1700
 }
 
-// `width` is across the widest part of the vane. A ring should look solid up to `solid_percent` of
-// its plumes' length. Beyond that, the tips are meant to stand apart.
+// `width` is across the vane of the longest plume. A ring should look solid up to `solid_percent`
+// of its plumes' length. Beyond that, the tips are meant to stand apart.
 pub table Feather | label: Str | shortest: Int | longest: Int | width: Int | solid_percent: Int
     | milligrams_per_cm: Int {
   goose    | "Goose"    | 15 | 35  | 7  | 65 | 90
