@@ -28,6 +28,18 @@ pub spec fn are_twins(a: Socket, b: Socket) -> Bool {
 
 pub fn wire_radius(frame: Frame, ring: Int) -> Int { frame.hub_radius + ring * frame.ring_spacing }
 
+// Sockets can't be soldered closer together than this many centimeters.
+const socket_pitch = 1.5
+
+// How many sockets fit on a ring's wire.
+pub fn wire_room(frame: Frame, ring: Int) -> Int {
+  (wire_length(frame, ring) / socket_pitch).floor().to_int_clamped() + 1
+}
+
+pub fn wire_length(frame: Frame, ring: Int) -> F64 {
+  F64(wire_radius(frame, ring)) * F64(frame.degrees).to_radians()
+}
+
 // Every socket of the fan, from the innermost ring outward.
 pub fn sockets(design: Design) -> List<Socket> {
   claim result.size == design.rings.sum(ring => ring.sockets)

@@ -1,0 +1,105 @@
+// Finds bald gaps, which are places where the fan should look solid but can be seen through.
+import ./design { Design, max_sockets }
+import ./layout { Socket }
+import ./silhouette
+import ./workshop { GapWidth }
+
+// A bare stretch of one band of the fan, between the plumes in two sockets. A band is a centimeter
+// deep, and `from` and `to` are in radians.
+pub data Opening { band: Int, from: F64, to: F64, left: Socket, right: Socket }
+
+pub fn Opening.radius(self) -> F64 { F64(@band) + 0.5 }
+
+pub fn Opening.width(self) -> F64 { (@to - @from) * @radius() }
+
+// Openings that touch each other, in order from the hub outward.
+pub data Gap { openings: List<Opening> } where openings.size > 0
+
+pub fn Gap.widest(self) -> Opening {
+  @openings.max_by(opening => opening.width().ordered_bits()) else panic("a gap has an opening")
+}
+
+// The gaps that are wider than `allowed`, with the widest first.
+pub fn find(sockets: [Socket], allowed: GapWidth) -> List<Gap> {
+  var gaps = List<Gap>()
+  for band in 0..silhouette.outer_radius(sockets) {
+    for opening in openings_in(sockets, band) {
+      if opening.width() > F64(allowed) and should_be_solid(sockets, opening) {
+        add_opening(edit gaps, opening)
+      }
+    }
+  }
+
+  gaps.sorted_by(gap => -(gap.widest().width() * 100.0).to_int_clamped())
+}
+
+fn openings_in(sockets: [Socket], band: Int) -> List<Opening> {
+  covers = silhouette.covers_at(sockets, F64(band) + 0.5)
+  var openings = List<Opening>()
+  for at in 1..covers.size {
+    (before, after) = (covers[at - 1], covers[at])
+    (left, right) = (sockets[before.last], sockets[after.first])
+    openings.push(Opening { band, from: before.to, to: after.from, left, right })
+  }
+
+  openings
+}
+
+// The fan should be solid from the hub out to the shoulders of any two neighbors in a ring.
+fn should_be_solid(sockets: [Socket], opening: Opening) -> Bool {
+  middle = (opening.from + opening.to) / 2.0
+  for at in 1..sockets.size {
+    (left, right) = (sockets[at - 1], sockets[at])
+    is_between = left.ring == right.ring and left.radians() <= middle <= right.radians()
+    if is_between and opening.radius() <= min(shoulder(left), shoulder(right)) { return true }
+  }
+
+  false
+}
+
+fn shoulder(socket: Socket) -> F64 {
+  F64(socket.radius) + F64(socket.plume.length * socket.plume.feather.solid_percent) / 100.0
+}
+
+// An opening can join several gaps, as it does past the tip of a plume that stood between them.
+fn add_opening(edit gaps: List<Gap>, opening: Opening) {
+  var openings = List<Opening>()
+  for at in reverse 0..gaps.size {
+    if gaps[at].leads_to(opening) { openings.append(gaps.remove(at).openings) }
+  }
+
+  openings.push(opening)
+  openings.sort_by(it => it.band)
+  gaps.push(Gap { openings })
+}
+
+fn Gap.leads_to(self, next: Opening) -> Bool {
+  for opening in reverse @openings {
+    if opening.band < next.band - 1 { break }
+    if opening.from < next.to and next.from < opening.to { return true }
+  }
+
+  false
+}
+
+// Adds sockets beside the widest gap until there are no gaps, or no room for more sockets.
+pub fn filled(take design: Design, allowed: GapWidth) -> Design {
+  while ring_to_thicken(design, allowed) is some(index) {
+    // Adding a pair keeps the center plume, if there is one.
+    design.rings[index].sockets += 2
+  }
+
+  design
+}
+
+fn ring_to_thicken(design: Design, allowed: GapWidth) -> Int? {
+  for gap in find(layout.sockets(design), allowed) {
+    widest = gap.widest()
+    for index in [widest.left.ring, widest.right.ring].sorted() {
+      most = min(max_sockets, layout.wire_room(design.frame, index))
+      if design.rings[index].sockets + 2 <= most { return index }
+    }
+  }
+
+  none
+}
