@@ -1,0 +1,47 @@
+import ./design { Ring }
+import ./samples { fan_of, five_plumes }
+
+test "an upright fan's load, part by part" {
+  design = Design { ..five_plumes(), trimmings: [:collar, :medallion] }
+
+  // The ring has 37.7 g of wire, 25 g of sockets and 240 cm of ostrich at 0.19 g, all 10 cm back.
+  expect parts(design, 0) == [
+    Part { source: :frame, grams: 1200, pull: 343 },
+    Part { source: :ring(0), grams: 109, pull: 31 },
+    Part { source: :trimming(:medallion), grams: 320, pull: 165 },
+    Part { source: :trimming(:collar), grams: 600, pull: -377 },
+    Part { source: :wind, grams: 0, pull: 0 },
+  ]
+  expect weight(design) == 2229 and backward_pull(design, 0) == 162
+}
+
+test "leaning puts a tip's weight furthest back" {
+  ring = Ring { ..Ring(:ostrich, 3, 80, 80, [:white]), tip: :mirror }
+
+  // All 119.3 g is 10 cm back. At 30°, the center plume's 17.57 g mount is 10 cm further back, its
+  // 15.2 g vane 30 cm and its 7 g mirror 50 cm. That's 2,174.7 g cm, over 35 cm.
+  expect parts(Design { ..fan_of(ring), lean: 30 }, 0)[1]
+    == Part { source: :ring(0), grams: 120, pull: 63 }
+}
+
+test "the wind's pull grows with the square of its speed" {
+  design = fan_of(Ring(:ostrich, 3, 80, 80, [:white]))
+
+  // At 5 m/s, 12 Pa on 0.352 m² is 430 g, which acts 35 + 21.4 cm above the belt.
+  expect (wind_part(design, 18).pull - 694).abs() <= 2
+  expect (wind_part(design, 36).pull - 4 * 694).abs() <= 8
+}
+
+test "a fan that pulls forward has no backward pull" {
+  expect backward_pull(Design { ..five_plumes(), frame: :crest, trimmings: [:collar] }, 0) == 0
+}
+
+test "no design weighs less than its frame and feathers" (design: Design) {
+  feathers = layout.sockets(design)
+    .sum(socket => socket.plume.length * socket.plume.feather.milligrams_per_cm)
+  expect weight(design) * 1000 > design.frame.grams * 1000 + feathers
+}
+
+test "wind never eases the pull" (design: Design, headwind: Headwind) {
+  expect backward_pull(design, headwind) >= backward_pull(design, 0)
+}
