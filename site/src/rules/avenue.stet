@@ -1,0 +1,41 @@
+// Lines the group up across the avenue. Widths are in centimeters.
+import ./workshop { Workshop }
+
+// A dancer takes up this much room, however small the fan is.
+const dancer_width = 80
+
+// `width` is the room that one dancer takes. If nobody fits across, there are no rows.
+pub data Formation { width: Int, across: Int, rows: Int }
+
+pub fn row_width(dancers: Int, width: Int, clearance: Int) -> Int {
+  dancers * width + (dancers - 1) * clearance
+}
+
+pub fn formation(fan_width: Int, workshop: Workshop) -> Formation {
+  claim result.width >= fan_width
+
+  // That many dancers fit side by side, and one more wouldn't.
+  claim fits(result.across, result.width, workshop)
+  claim not fits(result.across + 1, result.width, workshop)
+
+  // Everyone has a place, and no row is empty.
+  claim if result.across > 0 {
+    (result.rows - 1) * result.across < workshop.dancers <= result.rows * result.across
+  }
+
+  width = max(fan_width, dancer_width)
+  across = (workshop.avenue_width + workshop.clearance) / (width + workshop.clearance)
+  Formation { width, across, rows: if across > 0 { workshop.dancers.ceil_div(across) } else { 0 } }
+}
+
+spec fn fits(dancers: Int, width: Int, workshop: Workshop) -> Bool {
+  dancers * width + (dancers - 1) * workshop.clearance <= workshop.avenue_width
+}
+
+// Five fans of 236 cm and four spaces of 30 cm make exactly 13 m.
+expect formation(236, Workshop {}) == Formation { width: 236, across: 5, rows: 16 }
+expect formation(237, Workshop { dancers: 81 }) == Formation { width: 237, across: 4, rows: 21 }
+expect formation(64, Workshop {}) == Formation { width: 80, across: 12, rows: 7 }
+
+expect formation(101, Workshop { avenue_width: 100 })
+  == Formation { width: 101, across: 0, rows: 0 }

@@ -1,0 +1,80 @@
+// Judges whether a design is ready to be made.
+import ./avenue { Formation }
+import ./design { Design }
+import ./gaps { Gap }
+import ./layout { Socket }
+import ./load
+import ./silhouette { Extent }
+import ./workshop { Workshop }
+
+pub type Problem =
+  | too_heavy(grams_over: Int)
+  | pulls_too_hard(grams_over: Int)
+  | bald(gaps: Int)
+  | too_wide
+  | crowded(ring: Int, room: Int)
+
+// Only this file can make a Review, so the page can't pair a verdict with some other design.
+pub type Review {
+  pub readonly design: Design,
+  pub readonly workshop: Workshop,
+  pub readonly sockets: List<Socket>,
+  pub readonly weight: Int,
+  pub readonly pull: Int,
+  pub readonly gaps: List<Gap>,
+  pub readonly extent: Extent,
+  pub readonly formation: Formation,
+  pub readonly problems: List<Problem>,
+  pub readonly is_ready: Bool,
+}
+  // A design beyond the workshop's limit for weight or backward pull is never ready.
+  claim if @is_ready {
+    @weight <= @workshop.weight_limit and @pull <= @workshop.pull_limit
+  }
+  // Those figures are this design's own, in this workshop's wind.
+  claim @weight == load.weight(@design)
+  claim @pull == load.backward_pull(@design, @workshop.headwind)
+  // A design is never held back without a reason to show.
+  claim @is_ready == @problems.is_empty()
+
+pub fn Review.new(design: Design, workshop: Workshop) -> Review {
+  claim identical(result.design, design) and result.workshop == workshop
+
+  sockets = layout.sockets(design)
+  weight = load.weight(design)
+  pull = load.backward_pull(design, workshop.headwind)
+  bald = gaps.find(sockets, workshop.widest_gap)
+  extent = silhouette.extent(sockets)
+  formation = avenue.formation(extent.width(), workshop)
+
+  var problems = List<Problem>()
+  if weight > workshop.weight_limit { problems.push(:too_heavy(weight - workshop.weight_limit)) }
+  if pull > workshop.pull_limit { problems.push(:pulls_too_hard(pull - workshop.pull_limit)) }
+  if not bald.is_empty() { problems.push(:bald(bald.size)) }
+  if formation.across == 0 { problems.push(:too_wide) }
+  problems.append(crowded_rings(design))
+
+  is_ready = problems.is_empty()
+  Review {
+    design,
+    workshop,
+    sockets,
+    weight,
+    pull,
+    gaps: bald,
+    extent,
+    formation,
+    problems,
+    is_ready,
+  }
+}
+
+fn crowded_rings(design: Design) -> List<Problem> {
+  var found = List<Problem>()
+  for index, ring in design.rings {
+    room = layout.wire_room(design.frame, index)
+    if ring.sockets > room { found.push(:crowded(index, room)) }
+  }
+
+  found
+}
