@@ -1,0 +1,14 @@
+.plan { flex: 1; min-height: 0; width: 100%; }
+
+.wires { fill: none; stroke: #9a8fae; stroke-width: 0.7; }
+.wires circle { fill: #9a8fae; }
+
+.plume { stroke: rgb(24 10 36 / 0.55); stroke-width: 0.35; stroke-linejoin: round; }
+.plume line { opacity: 0.5; }
+.eye { fill: #14237a; stroke: #d9a441; stroke-width: 1.2; }
+.tip { fill: white; }
+
+.gap { fill: none; stroke: var(--bald); stroke-width: 0.7; }
+
+.dimensions path { fill: none; stroke: var(--muted-foreground); stroke-width: 0.4; }
+.dimensions text { fill: var(--foreground); font-size: 7px; text-anchor: middle; }
