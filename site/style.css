@@ -13,6 +13,21 @@
   --bald: #5dfdff;
 }
 
+/* The look's grays give way to the purples of a night parade. */
+@media screen {
+  :root {
+    --background: var(--night);
+    --card: var(--panel);
+    --popover: var(--raised);
+    --muted: var(--raised);
+    --secondary: var(--raised);
+    --accent: var(--line);
+    --border: var(--line);
+    --input: #8d7dab;
+    --muted-foreground: #bdb0d4;
+  }
+}
+
 .app { display: flex; flex-direction: column; height: 100dvh; background: var(--night); }
 
 .top-bar {

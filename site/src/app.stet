@@ -1,5 +1,6 @@
 import icons { Icon }
 import ./studio
+import ./views/checks { Checks }
 import ./views/plan { Plan }
 
 view Page() {
@@ -9,6 +10,7 @@ view Page() {
     </header>
     <main class="workbench">
       <section class="stage"><Plan review={studio.review}/></section>
+      <Checks review={studio.review}/>
     </main>
   </div>
 }

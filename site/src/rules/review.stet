@@ -7,11 +7,15 @@ import ./load
 import ./silhouette { Extent }
 import ./workshop { Workshop }
 
+// The hub is this many centimeters above the road.
+pub const hub_height = 138.0
+
 pub type Problem =
   | too_heavy(grams_over: Int)
   | pulls_too_hard(grams_over: Int)
   | bald(gaps: Int)
   | too_wide
+  | drags
   | crowded(ring: Int, room: Int)
 
 // Only this file can make a Review, so the page can't pair a verdict with some other design.
@@ -52,6 +56,7 @@ pub fn Review.new(design: Design, workshop: Workshop) -> Review {
   if pull > workshop.pull_limit { problems.push(:pulls_too_hard(pull - workshop.pull_limit)) }
   if not bald.is_empty() { problems.push(:bald(bald.size)) }
   if formation.across == 0 { problems.push(:too_wide) }
+  if extent.down > hub_height { problems.push(:drags) }
   problems.append(crowded_rings(design))
 
   is_ready = problems.is_empty()

@@ -24,3 +24,11 @@ test "a fan that's bald, too wide or can't be soldered isn't ready" {
   expect Review(fan_of(Ring(:ostrich, 43, 80, 80, [:white])), Workshop {}).problems
     == [:crowded(0, 42)]
 }
+
+test "a fan that reaches the road isn't ready" {
+  // The sixth wire's end plumes point 40° from straight down, and reach (63 + 130) * 0.766 cm.
+  long = Ring(:pheasant, 21, 130, 130, [:white])
+  design = Design { ..fan_of(long), frame: :sunburst, rings: List.filled(6, long) }
+  expect Review(design, Workshop {}).problems.has(:drags)
+  expect not Review(Design { ..design, frame: :shell }, Workshop {}).problems.has(:drags)
+}

@@ -1,0 +1,42 @@
+.checks {
+  display: grid;
+  align-content: start;
+  gap: 1.3rem;
+  padding: 1rem;
+  overflow-y: auto;
+  background: var(--panel);
+}
+
+.verdict {
+  padding: 0.7rem 0.85rem;
+  border: 1px solid;
+  border-radius: 0.6rem;
+  background: var(--destructive-soft);
+  color: var(--destructive);
+}
+
+.verdict.ready { background: var(--success-soft); color: var(--success); }
+.verdict strong { display: flex; align-items: center; gap: 0.5rem; font-size: 1.1rem; }
+.verdict ul { margin: 0.4rem 0 0; padding-left: 1.1rem; color: var(--foreground); }
+
+.gauge > span, .gauge small, dt { color: var(--muted-foreground); }
+.gauge p { display: flex; align-items: baseline; justify-content: space-between; margin: 0 0 0.3rem; }
+.gauge b { font-size: 1.55rem; font-variant-numeric: tabular-nums; }
+.track { position: relative; height: 0.5rem; border-radius: 1rem; background: var(--line); }
+.level { height: 100%; border-radius: inherit; background: var(--success-mark); transition: width 0.15s; }
+.limit { position: absolute; inset-block: -0.25rem; width: 2px; background: var(--foreground); }
+.over b { color: var(--destructive); }
+.over .level { background: var(--destructive); }
+
+.figures { display: block; margin: 0; }
+
+.figures div {
+  display: flex;
+  align-items: baseline;
+  justify-content: space-between;
+  gap: 0.5rem;
+  padding: 0.55rem 0;
+  border-top: 1px solid var(--line);
+}
+
+dd { margin: 0; font-size: 1.05rem; font-weight: 600; font-variant-numeric: tabular-nums; }

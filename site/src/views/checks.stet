@@ -1,0 +1,71 @@
+// The verdict on a design, and the figures behind it.
+import icons { Icon }
+import ../rules/bundles
+import ../rules/review { Problem, Review }
+import ./units { kilograms, meters }
+
+pub view Checks(review: Review) {
+  live bundle_count = bundles.lots(review.sockets, review.workshop).sum(lot => lot.bundles)
+
+  workshop = review.workshop
+
+  <aside class="checks" aria-label="Checks">
+    <div role="status"><Verdict review={review}/></div>
+    <Gauge label="Weight" grams={review.weight} limit={workshop.weight_limit}/>
+    <Gauge label="Backward pull" grams={review.pull} limit={workshop.pull_limit}/>
+    <dl class="figures">
+      <Figure label="Width" amount={meters(review.extent.width())}/>
+      <Figure label="Bald gaps" amount="{review.gaps.size}"/>
+      <Figure label="Dancers abreast" amount="{review.formation.across}"/>
+      <Figure label="Plumes in a fan" amount="{review.sockets.size}"/>
+      <Figure
+        label="Plumes for {workshop.dancers.with_noun("dancer", "dancers")}"
+        amount={(review.sockets.size * workshop.dancers).with_commas()}
+      />
+      <Figure label="Bundles, with spares" amount={@bundle_count.with_commas()}/>
+    </dl>
+  </aside>
+}
+
+// This is the only view that marks a design ready, on the screen or on paper.
+pub view Verdict(review: Review) {
+  <div class="verdict" class.ready={review.is_ready}>
+    if review.is_ready {
+      <strong><Icon name={icons.badge_check}/>"Ready to make"</strong>
+    } else {
+      <strong><Icon name={icons.triangle_alert}/>"Not ready"</strong>
+      <ul>
+        for index, problem in review.problems key index { <li>{described(problem)}</li> }
+      </ul>
+    }
+  </div>
+}
+
+fn described(problem: Problem) -> Text {
+  match problem {
+    :too_heavy(grams) => "It weighs {kilograms(grams)} too much."
+    :pulls_too_hard(grams) => "It pulls back {kilograms(grams)} too hard."
+    :bald(count) => "It has {count.with_noun("bald gap", "bald gaps")}."
+    :too_wide => "It's wider than the avenue."
+    :drags => "Its lowest plumes drag on the road."
+    :crowded(ring, room) => "Ring {ring + 1} only has room for {room} plumes."
+  }
+}
+
+// The limit is marked four fifths of the way along a gauge, which leaves room to show an excess.
+const limit_percent = 80
+
+view Gauge(label: Str, grams: Int, limit: Int) {
+  <div class="gauge" class.over={grams > limit}>
+    <span>{label}</span>
+    <p><b>{kilograms(grams)}</b>" "<small>"limit {kilograms(limit)}"</small></p>
+    <div class="track">
+      <div class="level" style.width="{min(100, grams * limit_percent / limit)}%"></div>
+      <div class="limit" style.left="{limit_percent}%"></div>
+    </div>
+  </div>
+}
+
+view Figure(label: Str, amount: Str) {
+  <div><dt>{label}</dt><dd>{amount}</dd></div>
+}
