@@ -30,23 +30,27 @@
 
 .app { display: flex; flex-direction: column; height: 100dvh; background: var(--night); }
 
-.top-bar {
-  display: flex;
-  align-items: center;
-  gap: 0.4rem;
-  padding: 0.55rem 1rem;
-  border-bottom: 1px solid var(--line);
+.workbench {
+  display: grid;
+  flex: 1;
+  grid-template: minmax(0, 1fr) / 22rem minmax(0, 1fr) 16.5rem;
+  min-height: 0;
 }
 
-.top-bar h1 {
-  display: flex;
-  align-items: center;
-  gap: 0.5rem;
-  margin: 0 1rem 0 0;
-  color: var(--gold);
-  font-size: 1.3rem;
-  white-space: nowrap;
+.editor { display: flex; flex-direction: column; min-height: 0; background: var(--panel); }
+.editor h2 { margin: 0.3rem 0 0; font-size: 1.1rem; }
+.editor [role="tablist"] { flex: none; padding: 0.3rem 1rem 0; }
+
+.editor [role="tabpanel"] {
+  display: grid;
+  grid-template-columns: minmax(0, 1fr);
+  align-content: start;
+  gap: 1rem;
+  margin: 0;
+  padding: 1rem;
+  overflow-y: auto;
 }
 
-.workbench { display: flex; flex: 1; min-height: 0; }
+.hint { margin: 0; color: var(--muted-foreground); font-size: 0.8rem; }
+
 .stage { display: flex; flex: 1; flex-direction: column; min-width: 0; min-height: 0; }

@@ -1,13 +1,57 @@
 // The page's state: the design, its history and the workshop's facts.
 import storage
+import extra/undo
 import ./rules/design { Design }
 import ./rules/examples
 import ./rules/review { Review }
 import ./rules/workshop { Workshop }
 
-live saved_design = storage.slot("design", examples.firebird)
+// Undoing after another tab has changed the design would erase that tab's work.
+live saved_design = storage.slot("design", examples.firebird, on.outside_change: forget_history())
 live saved_workshop = storage.slot("workshop", Workshop {})
 
 pub live design: Design = @saved_design.value
 pub live workshop: Workshop = @saved_workshop.value
 pub live review = Review(@design, @workshop)
+
+var history = undo.History<Design>.new(200)
+var is_adjusting = false
+
+pub live can_undo = @history.can_undo()
+pub live can_redo = @history.can_redo()
+
+// Changes the design, as one step for Undo.
+pub fn change(make_change: fn(edit Design)) {
+  finish_adjusting()
+  adjust(make_change)
+  finish_adjusting()
+}
+
+// Changes the design as part of a drag or a burst of typing, all of which is one step for Undo.
+pub fn adjust(make_change: fn(edit Design)) {
+  var changed = copy @design
+  make_change(edit changed)
+  if changed == @design { return }
+  if not @is_adjusting { @history.record(@design) }
+  @is_adjusting = true
+  @saved_design.set(changed)
+}
+
+pub fn finish_adjusting() { @is_adjusting = false }
+
+pub fn undo_change() {
+  finish_adjusting()
+  var restored = copy @design
+  if @history.undo(edit restored) { @saved_design.set(restored) }
+}
+
+pub fn redo_change() {
+  finish_adjusting()
+  var restored = copy @design
+  if @history.redo(edit restored) { @saved_design.set(restored) }
+}
+
+fn forget_history() {
+  finish_adjusting()
+  @history.clear()
+}

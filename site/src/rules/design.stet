@@ -69,3 +69,8 @@ pub fn Ring.new(
 pub fn Ring.available(self, length: Int) -> Length {
   length.clamp(@feather.shortest, @feather.longest)
 }
+
+pub fn Design.set_trimming(edit self, trimming: Trimming, is_worn: Bool) {
+  @trimmings.retain(other => other != trimming)
+  if is_worn { @trimmings.push(trimming) }
+}

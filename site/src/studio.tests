@@ -1,0 +1,62 @@
+import test_tabs { BrowserTab, css, open_tab }
+import ./helpers { open_with }
+import ./rules/samples { five_plumes }
+
+with test_tabs
+
+fn open_frame_editor() -> BrowserTab {
+  tab = open_with(five_plumes())
+  tab.click("Frame & trim")
+  tab
+}
+
+fn weight(tab: BrowserTab) -> Text { tab.texts(css(".gauge b"))[0] }
+
+test "a frame and its trimmings change the weight, and outlast a reload" {
+  tab = open_frame_editor()
+  expect weight(tab) == "1.31 kg"
+  tab.click("Bead fringe")
+  tab.click("Gold medallion")
+  tab.click("Bead fringe")
+  expect weight(tab) == "1.63 kg"
+
+  // The crest is 200 g lighter, and its wire is 10 g lighter.
+  tab.click("Crest")
+  tab.reload()
+  expect weight(tab) == "1.42 kg"
+}
+
+test "a slide is one step to undo, and a choice that changes nothing is none" {
+  tab = open_frame_editor()
+  tab.click("Half moon")
+  expect tab.is_disabled("Undo")
+  for degrees in ["5", "12", "20"] { tab.type("Lean back", degrees) }
+  tab.click("Fairy lights")
+  tab.click("Undo")
+  expect tab.value("Lean back") == "20" and not tab.is_checked("Fairy lights")
+  tab.press("ctrl+z")
+  expect tab.value("Lean back") == "0" and tab.is_disabled("Undo")
+  tab.press("ctrl+shift+z")
+  expect tab.value("Lean back") == "20"
+}
+
+test "a slide that goes on after an undo can be undone too" {
+  tab = open_frame_editor()
+  tab.type("Lean back", "5")
+  tab.press("ctrl+z")
+  tab.type("Lean back", "9")
+  expect tab.is_disabled("Redo")
+  tab.click("Undo")
+  expect tab.value("Lean back") == "0"
+}
+
+test "two tabs edit one design, and neither undoes the other's work" {
+  first = open_frame_editor()
+  second = open_tab("/?show=silhouette")
+  first.type("Lean back", "5")
+  second.type("Design name", "Toucan")
+  expect first.value("Design name") == "Toucan" and first.is_disabled("Undo")
+  first.type("Lean back", "9")
+  first.click("Undo")
+  expect first.value("Lean back") == "5" and second.value("Design name") == "Toucan"
+}
