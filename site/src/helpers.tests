@@ -1,5 +1,6 @@
 import json
-import test_tabs { BrowserTab, open_blank_tab }
+import test_tabs { BrowserTab, css, open_blank_tab }
+import ./rules/catalog { Dye }
 import ./rules/design { Design }
 
 // Opens the page as someone would find it who had left this design in it.
@@ -8,4 +9,14 @@ pub fn open_with(design: Design, showing: Str = "silhouette") -> BrowserTab {
   tab.store(:local, "design", json.encode(design))
   tab.visit("/?show={showing}")
   tab
+}
+
+// The colors that the plan shows in a ring of five plumes, from left to right.
+pub fn drawn_colors(tab: BrowserTab, ring: Int = 1) -> Text {
+  names = [-2, -1, 0, 1, 2].map(place => {
+    fill = tab.attribute(css(".plume[data-ring='{ring}'][data-place='{place}']"), "fill")
+    Dye.all.first_where(dye => fill == dye.color)?.name else "unknown"
+  })
+
+  names.join(" ")
 }

@@ -74,3 +74,30 @@ pub fn Design.set_trimming(edit self, trimming: Trimming, is_worn: Bool) {
   @trimmings.retain(other => other != trimming)
   if is_worn { @trimmings.push(trimming) }
 }
+
+// The new ring goes outside the others, and starts as a copy of the last one in another color.
+pub fn Design.add_ring(edit self) {
+  if @rings.size == max_rings { return }
+  last = @rings[@rings.size - 1]
+  @rings.push(Ring { ..last, colors: [last.unused_dye()], painted: Map() })
+}
+
+pub fn Design.remove_ring(edit self, index: Int) {
+  if @rings.size > 1 { _ = @rings.remove(index) }
+}
+
+pub fn Ring.set_both_ends(edit self, length: Length) {
+  (@left_length, @right_length) = (length, length)
+}
+
+pub fn Ring.add_color(edit self) {
+  if @colors.size < max_colors { @colors.push(@unused_dye()) }
+}
+
+pub fn Ring.remove_color(edit self, index: Int) {
+  if @colors.size > 1 { _ = @colors.remove(index) }
+}
+
+fn Ring.unused_dye(self) -> Dye {
+  Dye.all.first_where(dye => not @colors.has(dye)) else panic("there are more dyes than a ring has")
+}

@@ -1,13 +1,15 @@
 // The panel of controls beside the stage.
 import widgets/tabs
 import ./frame_editor { FrameEditor }
+import ./ring_editor { RingEditor }
 
 table Section | label: Str {
+  rings       | "Rings"
   frame       | "Frame & trim"
 }
 
 pub view Editor() {
-  var section = Section.frame
+  var section = Section.rings
 
   <section class="editor" aria-label="Design">
     <tabs.Tabs
@@ -21,6 +23,7 @@ pub view Editor() {
     </tabs.Tabs>
     <tabs.Panel id="sections">
       match @section {
+        :rings => <RingEditor/>
         :frame => <FrameEditor/>
       }
     </tabs.Panel>
