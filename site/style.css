@@ -38,7 +38,8 @@
 }
 
 .editor { display: flex; flex-direction: column; min-height: 0; background: var(--panel); }
-.editor h2 { margin: 0.3rem 0 0; font-size: 1.1rem; }
+.editor header { display: flex; align-items: center; }
+.editor h2 { margin: 0 auto 0 0; font-size: 1.1rem; }
 .editor [role="tablist"] { flex: none; padding: 0.3rem 1rem 0; }
 
 .editor [role="tabpanel"] {

@@ -20,3 +20,9 @@ pub fn drawn_colors(tab: BrowserTab, ring: Int = 1) -> Text {
 
   names.join(" ")
 }
+
+pub fn enter(tab: BrowserTab, setting: Str, text: Str) {
+  tab.click("Workshop")
+  tab.type(setting, text)
+  tab.press("enter")
+}

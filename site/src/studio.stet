@@ -20,6 +20,8 @@ var is_adjusting = false
 pub live can_undo = @history.can_undo()
 pub live can_redo = @history.can_redo()
 
+pub fn set_workshop(changed: Workshop) { @saved_workshop.set(changed) }
+
 // Changes the design, as one step for Undo.
 pub fn change(make_change: fn(edit Design)) {
   finish_adjusting()

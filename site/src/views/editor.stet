@@ -2,10 +2,12 @@
 import widgets/tabs
 import ./frame_editor { FrameEditor }
 import ./ring_editor { RingEditor }
+import ./workshop_form { WorkshopForm }
 
 table Section | label: Str {
   rings       | "Rings"
   frame       | "Frame & trim"
+  workshop    | "Workshop"
 }
 
 pub view Editor() {
@@ -25,6 +27,7 @@ pub view Editor() {
       match @section {
         :rings => <RingEditor/>
         :frame => <FrameEditor/>
+        :workshop => <WorkshopForm/>
       }
     </tabs.Panel>
   </section>

@@ -1,0 +1,33 @@
+import test_tabs { css }
+import ../helpers { enter, open_with }
+import ../rules/design { Ring }
+import ../rules/samples { fan_of, five_plumes }
+
+with test_tabs
+
+test "the group's size and the avenue's width change the figures, and outlast a reload" {
+  tab = open_with(five_plumes())
+  enter(tab, "Dancers", "300")
+  enter(tab, "Avenue width", "5.7")
+  tab.reload()
+
+  // The lots are 660, 660 and 330 plumes. Four fans and three spaces are exactly 5.7 m.
+  expect tab.texts(css(".figures dd")) == ["1.20 m", "4", "4", "5", "1,500", "35"]
+}
+
+test "lowering a limit, with a decimal comma, takes the ready mark away" {
+  tab = open_with(fan_of(Ring(:ostrich, 21, 80, 80, [:white])))
+  enter(tab, "Weight limit", "1,67")
+  expect tab.is_visible("Ready to make")
+  enter(tab, "Weight limit", "1,66")
+  expect not tab.is_visible("Ready to make")
+}
+
+test "a mistake is explained, and the last good value stays in use" {
+  tab = open_with(five_plumes())
+  enter(tab, "Dancers", each("", "0", "eighty"))
+  expect tab.texts(css(".refusal")) == ["Enter a whole number from 1 to 5000. It's still 80."]
+  expect tab.is_visible("Plumes for 80 dancers")
+  enter(tab, "Dancers", "80")
+  expect tab.count(css(".refusal")) == 0 and tab.value("Dancers") == "80"
+}
