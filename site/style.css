@@ -54,4 +54,23 @@
 
 .hint { margin: 0; color: var(--muted-foreground); font-size: 0.8rem; }
 
-.stage { display: flex; flex: 1; flex-direction: column; min-width: 0; min-height: 0; }
+.stage {
+  display: flex;
+  flex-direction: column;
+  min-width: 0;
+  min-height: 0;
+  background: radial-gradient(ellipse 70% 60% at 50% 45%, #43226b, transparent), var(--night);
+}
+
+.stage [role="tablist"] { flex: none; justify-content: safe center; padding: 0.3rem 1rem 0; }
+.stage [role="tabpanel"] { display: flex; flex: 1; flex-direction: column; gap: 0; min-height: 0; margin: 0; padding: 0; overflow-y: auto; }
+
+.stage-bar {
+  display: flex;
+  flex-wrap: wrap;
+  align-items: center;
+  justify-content: center;
+  gap: 0.5rem 1rem;
+  padding: 0.6rem 1rem;
+  text-align: center;
+}

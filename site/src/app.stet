@@ -3,7 +3,7 @@ import widgets/tooltips
 import ./studio
 import ./views/checks { Checks }
 import ./views/editor { Editor }
-import ./views/plan { Plan }
+import ./views/stage { Showing, Stage }
 import ./views/top_bar { TopBar }
 
 type Shortcut = undo | redo
@@ -13,7 +13,7 @@ const commands = [
   Command { id: Shortcut.redo, label: "Redo", keys: "mod+shift+z" },
 ]
 
-view Page() {
+view Page(edit show: Showing = :dancer) at "/" {
   var listener = shortcuts.Listener()
 
   fn press(key: KeyEvent) {
@@ -28,7 +28,7 @@ view Page() {
     <TopBar/>
     <main class="workbench">
       <Editor/>
-      <section class="stage"><Plan review={studio.review}/></section>
+      <Stage showing={edit @show}/>
       <Checks review={studio.review}/>
     </main>
     <tooltips.Tooltips/>

@@ -1,7 +1,8 @@
 import json
 import test_tabs { BrowserTab, css, open_blank_tab }
 import ./rules/catalog { Dye }
-import ./rules/design { Design }
+import ./rules/design { Design, Ring }
+import ./rules/samples { fan_of }
 
 // Opens the page as someone would find it who had left this design in it.
 pub fn open_with(design: Design, showing: Str = "silhouette") -> BrowserTab {
@@ -25,4 +26,27 @@ pub fn enter(tab: BrowserTab, setting: Str, text: Str) {
   tab.click("Workshop")
   tab.type(setting, text)
   tab.press("enter")
+}
+
+// A fan that's scarlet on the left and emerald on the right.
+pub fn two_tone() -> Design {
+  ring = Ring { ..Ring(:ostrich, 16, 80, 80, [:scarlet, :emerald]), band: 8 }
+  Design { ..fan_of(ring), is_symmetrical: false }
+}
+
+// The runs of scarlet and of emerald along a line across the canvas, as in "SESE". The line is this
+// share of the way down.
+pub fn stripes(tab: BrowserTab, down: F64) -> Text {
+  canvas = css("canvas")
+  box = tab.bounding_box(canvas)
+  var found = ""
+  for step in 0..50 {
+    color = tab.color_at(canvas, box.width * F64(step) / 50.0, box.height * down)
+    is_scarlet = color.r > 120 and color.r > 2 * color.g
+    is_emerald = color.g > 80 and color.g > 2 * color.r
+    letter = if is_scarlet { "S" } else if is_emerald { "E" } else { "" }
+    if not found.ends_with(letter) { found.add(letter) }
+  }
+
+  found
 }
