@@ -36,8 +36,11 @@ pub fn Camera.project(self, spot: Spot) -> Point {
 // This is 1 from the front, 0 from either side and -1 from behind.
 pub fn Camera.facing(self) -> F64 { @turn.cos() }
 
-// Swings between -1 and 1 as the dancer steps from one foot to the other.
-pub fn Camera.step(self) -> F64 { (@seconds * 4.4).sin() }
+// Swings between -1 and 1 in time with the dance, but `lag` radians behind it.
+pub fn Camera.swing(self, lag: F64) -> F64 { (@seconds * 4.4 - lag).sin() }
+
+// This is -1 when the dancer's weight is on the left foot, and 1 when it's on the right.
+pub fn Camera.step(self) -> F64 { @swing(0.0) }
 
 // How far the dancer's whole body has dipped in her step.
 pub fn Camera.dip(self) -> F64 { 1.4 * @step().powi(2) }

@@ -57,22 +57,27 @@ fn remoteness(socket: Socket, camera: Camera) -> F64 {
   -socket.radians().sin() * camera.turn.sin() * F64(silhouette.tip_radius(socket))
 }
 
-fn draw_plume(pen: Pen, design: Design, socket: Socket, camera: Camera) {
-  // Twins share their quirk, so a symmetrical fan stays symmetrical as it flutters.
-  quirk = scatter(socket.ring * 100 + socket.place.abs())
-  flutter = (camera.seconds * 4.4 - F64(socket.ring) + 3.0 * quirk).sin()
-  radians = socket.radians() * (1.0 + 0.007 * flutter)
-  bend = F64(socket.plume.length) * (0.16 * (quirk - 0.5) + 0.025 * flutter)
+// Twins share their quirk, so a symmetrical fan stays symmetrical as it flutters.
+fn quirk(socket: Socket) -> F64 { scatter(socket.ring * 100 + socket.place.abs()) }
 
-  root = camera.project(spot(design, camera, socket.ring, socket.radians(), F64(socket.radius)))
-  end = spot(design, camera, socket.ring, radians, F64(silhouette.tip_radius(socket)))
-  tip = camera.project(end.plus(0.0, 0.0, bend))
+// Where a plume's root and its tip are in the picture.
+pub fn quill(design: Design, socket: Socket, camera: Camera) -> (Point, Point) {
+  flutter = camera.swing(F64(socket.ring) + 3.0 * quirk(socket))
+  radians = socket.radians() * (1.0 + 0.007 * flutter)
+  bend = F64(socket.plume.length) * (0.16 * (quirk(socket) - 0.5) + 0.025 * flutter)
+  root = spot(design, camera, socket.ring, socket.radians(), F64(socket.radius))
+  tip = spot(design, camera, socket.ring, radians, F64(silhouette.tip_radius(socket)))
+  (camera.project(root), camera.project(tip.plus(0.0, 0.0, bend)))
+}
+
+fn draw_plume(pen: Pen, design: Design, socket: Socket, camera: Camera) {
+  (root, tip) = quill(design, socket, camera)
 
   // A real plume is cupped, so it keeps some of its width when it's seen from the side.
   feathers.stamp(pen, socket.plume, root, tip, 0.55 + 0.45 * camera.facing().abs())
   match socket.plume.tip {
     :bare => {}
-    :crystal => glint(pen, tip, 2.6 + 0.9 * flutter)
+    :crystal => glint(pen, tip, 2.6 + 0.9 * camera.swing(6.0 * quirk(socket)))
     :mirror => {
       dot(pen, tip, 2.4, gold)
       dot(pen, tip, 1.8, "#e6f3ff")

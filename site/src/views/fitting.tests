@@ -35,3 +35,18 @@ test "with reduced motion she stands still, and only turns while she's dragged" 
   tab.point_at(css("canvas"), 50.0, 200.0)
   expect tab.value("Turn") == "60"
 }
+
+test "the dancer is dressed to match, and the medallion covers her back only when it's worn" {
+  tab = open_with(two_tone(), "dancer")
+  tab.type("Turn", "180")
+  canvas = css("canvas")
+  box = tab.bounding_box(canvas)
+
+  // This is just below her shoulder blade.
+  (x, y) = (box.width / 2.0 + 12.0, box.height * 0.54)
+  cloth = tab.color_at(canvas, x, y)
+  expect cloth.g > 2 * cloth.r
+  tab.click("Frame & trim")
+  tab.click("Gold medallion")
+  expect tab.color_at(canvas, x, y) != cloth
+}
