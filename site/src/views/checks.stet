@@ -2,7 +2,7 @@
 import icons { Icon }
 import ../rules/bundles
 import ../rules/review { Problem, Review }
-import ./units { kilograms, meters }
+import ../units { kilograms, meters }
 
 pub view Checks(review: Review) {
   live bundle_count = bundles.lots(review.sockets, review.workshop).sum(lot => lot.bundles)

@@ -4,7 +4,7 @@ import ../rules/design { max_lean }
 import ../studio
 import ./plan
 import ./slider { Slider }
-import ./units
+import ../units
 
 pub view FrameEditor() {
   <div class="frames" role="group" aria-label="Wire frame">

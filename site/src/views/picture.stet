@@ -1,10 +1,11 @@
 // A canvas that fills its space, and is painted again whenever its scene or its size changes.
 import browser
 import ../pictures/camera { Camera }
+import ../pictures/side_view
 import ../pictures/turntable
 import ../studio
 
-pub type Scene = turntable(Camera)
+pub type Scene = turntable(Camera) | side_view
 
 pub view Picture(scene: Scene, label: Str) {
   var size = (0, 0)
@@ -39,5 +40,6 @@ fn paint(canvas: HTMLCanvasElement, scene: Scene) {
   pen.scale(ratio, ratio)
   match scene {
     :turntable(camera) => turntable.draw(pen, studio.review, camera, width, height)
+    :side_view => side_view.draw(pen, studio.review, width, height)
   }
 }

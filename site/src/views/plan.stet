@@ -4,7 +4,7 @@ import ../rules/gaps { Gap }
 import ../rules/layout { Plume, Socket }
 import ../rules/review { Review }
 import ../rules/silhouette { Extent }
-import ./units
+import ../units
 
 const margin = 26.0
 const vane_steps = 24

@@ -2,11 +2,13 @@
 import widgets/tabs
 import ../studio
 import ./fitting { Fitting }
+import ./load_report { LoadReport }
 import ./plan { Plan }
 
 pub table Showing | label: Str {
   dancer          | "Dancer"
   silhouette      | "Silhouette"
+  load            | "Load"
 }
 
 pub view Stage(edit showing: Showing) {
@@ -24,6 +26,7 @@ pub view Stage(edit showing: Showing) {
       match @showing {
         :dancer => <Fitting/>
         :silhouette => <Plan review={studio.review}/>
+        :load => <LoadReport review={studio.review}/>
       }
     </tabs.Panel>
   </section>
