@@ -7,6 +7,11 @@ const dancer_width = 80
 // `width` is the room that one dancer takes. If nobody fits across, there are no rows.
 pub data Formation { width: Int, across: Int, rows: Int }
 
+// How many dancers are in each row, from the front.
+pub fn Formation.row_sizes(self, dancers: Int) -> List<Int> {
+  List.filled_by(@rows, row => min(@across, dancers - row * @across))
+}
+
 pub fn row_width(dancers: Int, width: Int, clearance: Int) -> Int {
   dancers * width + (dancers - 1) * clearance
 }
@@ -39,3 +44,5 @@ expect formation(64, Workshop {}) == Formation { width: 80, across: 12, rows: 7 
 
 expect formation(101, Workshop { avenue_width: 100 })
   == Formation { width: 101, across: 0, rows: 0 }
+
+expect formation(236, Workshop { dancers: 12 }).row_sizes(12) == [5, 5, 2]

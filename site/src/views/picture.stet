@@ -1,11 +1,12 @@
 // A canvas that fills its space, and is painted again whenever its scene or its size changes.
 import browser
 import ../pictures/camera { Camera }
+import ../pictures/parade
 import ../pictures/side_view
 import ../pictures/turntable
 import ../studio
 
-pub type Scene = turntable(Camera) | side_view
+pub type Scene = turntable(Camera) | side_view | parade
 
 pub view Picture(scene: Scene, label: Str) {
   var size = (0, 0)
@@ -37,9 +38,11 @@ fn paint(canvas: HTMLCanvasElement, scene: Scene) {
   }
 
   pen.reset()
+  pen.image_smoothing_quality = :medium
   pen.scale(ratio, ratio)
   match scene {
     :turntable(camera) => turntable.draw(pen, studio.review, camera, width, height)
+    :parade => parade.draw(pen, studio.review, width, height)
     :side_view => side_view.draw(pen, studio.review, width, height)
   }
 }

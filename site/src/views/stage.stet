@@ -1,6 +1,7 @@
 // The middle of the page, which shows the design in one way at a time.
 import widgets/tabs
 import ../studio
+import ./avenue_report { AvenueReport }
 import ./fitting { Fitting }
 import ./load_report { LoadReport }
 import ./plan { Plan }
@@ -9,6 +10,7 @@ pub table Showing | label: Str {
   dancer          | "Dancer"
   silhouette      | "Silhouette"
   load            | "Load"
+  avenue          | "Avenue"
 }
 
 pub view Stage(edit showing: Showing) {
@@ -27,6 +29,7 @@ pub view Stage(edit showing: Showing) {
         :dancer => <Fitting/>
         :silhouette => <Plan review={studio.review}/>
         :load => <LoadReport review={studio.review}/>
+        :avenue => <AvenueReport review={studio.review}/>
       }
     </tabs.Panel>
   </section>
