@@ -1,4 +1,5 @@
 import widgets/shortcuts { Command }
+import widgets/toasts
 import widgets/tooltips
 import ./studio
 import ./views/checks { Checks }
@@ -29,8 +30,9 @@ view Page(edit show: Showing = :dancer) at "/" {
     <main class="workbench">
       <Editor/>
       <Stage showing={edit @show}/>
-      <Checks review={studio.review}/>
+      <Checks review={studio.review} on.show_gaps={@show = :silhouette}/>
     </main>
+    <toasts.ToastList/>
     <tooltips.Tooltips/>
   </div>
 }

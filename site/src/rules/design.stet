@@ -86,6 +86,16 @@ pub fn Design.remove_ring(edit self, index: Int) {
   if @rings.size > 1 { _ = @rings.remove(index) }
 }
 
+// Colors one plume by hand, along with its twin if the design is symmetrical.
+pub fn Design.paint(edit self, ring: Int, place: Int, dye: Dye) {
+  @rings[ring].painted[place] = dye
+  if @is_symmetrical { @rings[ring].painted[-place] = dye }
+}
+
+pub fn Design.clear_paint(edit self) {
+  for edit ring in @rings { ring.painted = Map() }
+}
+
 pub fn Ring.set_both_ends(edit self, length: Length) {
   (@left_length, @right_length) = (length, length)
 }

@@ -20,6 +20,8 @@ pub fn Socket.name(self) -> Text {
   if @place == 0 { "C" } else if @place < 0 { "L{-@place}" } else { "R{@place}" }
 }
 
+pub fn Socket.full_name(self) -> Text { "{@name()} of ring {@ring + 1}" }
+
 pub fn Socket.radians(self) -> F64 { (F64(@angle) / 10.0).to_radians() }
 
 pub spec fn are_twins(a: Socket, b: Socket) -> Bool {

@@ -7,6 +7,8 @@
   background: var(--panel);
 }
 
+.outcome { display: grid; align-content: start; gap: 0.5rem; }
+
 .verdict {
   padding: 0.7rem 0.85rem;
   border: 1px solid;

@@ -4,13 +4,18 @@ import ../rules/bundles
 import ../rules/review { Problem, Review }
 import ../units { kilograms, meters }
 
-pub view Checks(review: Review) {
+pub view Checks(review: Review, on.show_gaps) {
   live bundle_count = bundles.lots(review.sockets, review.workshop).sum(lot => lot.bundles)
 
   workshop = review.workshop
 
   <aside class="checks" aria-label="Checks">
-    <div role="status"><Verdict review={review}/></div>
+    <div class="outcome">
+      <div role="status"><Verdict review={review}/></div>
+      if not review.gaps.is_empty() {
+        <button class="small" on.click={on.show_gaps()}>"Show the gaps"</button>
+      }
+    </div>
     <Gauge label="Weight" grams={review.weight} limit={workshop.weight_limit}/>
     <Gauge label="Backward pull" grams={review.pull} limit={workshop.pull_limit}/>
     <dl class="figures">

@@ -1,4 +1,4 @@
-.plan { flex: 1; min-height: 0; width: 100%; }
+.plan { width: 100%; height: 100%; }
 
 .wires { fill: none; stroke: #9a8fae; stroke-width: 0.7; }
 .wires circle { fill: #9a8fae; }
@@ -8,7 +8,10 @@
 .eye { fill: #14237a; stroke: #d9a441; stroke-width: 1.2; }
 .tip { fill: white; }
 
-.gap { fill: none; stroke: var(--bald); stroke-width: 0.7; }
+.gap { fill: none; stroke: var(--bald); stroke-width: 0.7; pointer-events: none; }
 
 .dimensions path { fill: none; stroke: var(--muted-foreground); stroke-width: 0.4; }
 .dimensions text { fill: var(--foreground); font-size: 7px; text-anchor: middle; }
+
+.plume[role="button"] { outline: none; cursor: crosshair; }
+.plume[role="button"]:is(:hover, :focus-visible) > path { stroke: white; stroke-width: 1; }

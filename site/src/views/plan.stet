@@ -9,19 +9,19 @@ import ../units
 const margin = 26.0
 const vane_steps = 24
 
-pub view Plan(review: Review) {
+pub view Plan(review: Review, can_pick: Bool = false, on.pick: Socket) {
   reach = review.extent
   (width, height) = (reach.left + reach.right + 2.0 * margin, reach.up + reach.down + 1.5 * margin)
 
   <svg
     class="plan"
     viewBox="{-reach.left - margin} {-reach.up - margin / 2.0} {width} {height}"
-    role="img"
+    role={if can_pick { "group" } else { "img" }}
     aria-label="The fan laid flat, with {review.gaps.size.with_noun("bald gap", "bald gaps")}"
   >
     <Wires review={review}/>
     for socket in back_to_front(review.sockets) key (socket.ring, socket.place) {
-      <Vane socket={socket}/>
+      <Vane socket={socket} can_pick={can_pick} on.pick={on.pick(socket)}/>
     }
     for index, gap in review.gaps key index { <path class="gap" d={gap_path(gap)}/> }
     <Dimensions reach={reach}/>
@@ -49,7 +49,7 @@ view Wires(review: Review) {
   </g>
 }
 
-view Vane(socket: Socket) {
+view Vane(socket: Socket, can_pick: Bool, on.pick) {
   plume = socket.plume
   length = F64(plume.length)
 
@@ -59,6 +59,12 @@ view Vane(socket: Socket) {
     transform="rotate({F64(socket.angle) / 10.0}) translate(0 {-socket.radius})"
     data-ring={socket.ring + 1}
     data-place={socket.place}
+    role={if can_pick { "button" }}
+    tabindex={if can_pick { 0 }}
+    aria-label={if can_pick { "Paint {socket.full_name()}" }}
+    on.click={on.pick()}
+    on.keydown.enter={on.pick()}
+    on.keydown.space.prevent={on.pick()}
   >
     <path d={vane_path(plume)}/>
     <line y2={-0.85 * length}/>
@@ -97,7 +103,7 @@ fn vane_path(plume: Plume) -> Text {
   path
 }
 
-// Each opening is an arc, which is stroked as deep as its band.
+// Each opening is an arc, so a gap looks hatched.
 fn gap_path(gap: Gap) -> Text {
   gap.openings.map(opening => arc(opening.radius(), opening.from, opening.to)).join("")
 }

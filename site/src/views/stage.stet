@@ -4,7 +4,7 @@ import ../studio
 import ./avenue_report { AvenueReport }
 import ./fitting { Fitting }
 import ./load_report { LoadReport }
-import ./plan { Plan }
+import ./flat_view { FlatView }
 
 pub table Showing | label: Str {
   dancer          | "Dancer"
@@ -27,7 +27,7 @@ pub view Stage(edit showing: Showing) {
     <tabs.Panel id="stage">
       match @showing {
         :dancer => <Fitting/>
-        :silhouette => <Plan review={studio.review}/>
+        :silhouette => <FlatView/>
         :load => <LoadReport review={studio.review}/>
         :avenue => <AvenueReport review={studio.review}/>
       }
