@@ -24,7 +24,7 @@ pub fn find(sockets: [Socket], allowed: GapWidth) -> List<Gap> {
   var gaps = List<Gap>()
   for band in 0..silhouette.outer_radius(sockets) {
     for opening in openings_in(sockets, band) {
-      if opening.width() > F64(allowed) and should_be_solid(sockets, opening) {
+      if opening.width() > F64(allowed) and not responsible_for(sockets, opening).is_empty() {
         add_opening(edit gaps, opening)
       }
     }
@@ -45,16 +45,18 @@ fn openings_in(sockets: [Socket], band: Int) -> List<Opening> {
   openings
 }
 
-// The fan should be solid from the hub out to the shoulders of any two neighbors in a ring.
-fn should_be_solid(sockets: [Socket], opening: Opening) -> Bool {
+// The fan should be solid from the hub out to the shoulders of any two neighbors in a ring. This
+// returns the left one of each pair that should make it solid at this opening.
+fn responsible_for(sockets: [Socket], opening: Opening) -> List<Socket> {
   middle = (opening.from + opening.to) / 2.0
+  var found = List<Socket>()
   for at in 1..sockets.size {
     (left, right) = (sockets[at - 1], sockets[at])
     is_between = left.ring == right.ring and left.radians() <= middle <= right.radians()
-    if is_between and opening.radius() <= min(shoulder(left), shoulder(right)) { return true }
+    if is_between and opening.radius() <= min(shoulder(left), shoulder(right)) { found.push(left) }
   }
 
-  false
+  found
 }
 
 fn shoulder(socket: Socket) -> F64 {
@@ -92,12 +94,17 @@ pub fn filled(take design: Design, allowed: GapWidth) -> Design {
   design
 }
 
+// The widest feather that reaches a gap will close it with the fewest plumes.
 fn ring_to_thicken(design: Design, allowed: GapWidth) -> Int? {
-  for gap in find(layout.sockets(design), allowed) {
+  sockets = layout.sockets(design)
+  for gap in find(sockets, allowed) {
     widest = gap.widest()
-    for index in [widest.left.ring, widest.right.ring].sorted() {
-      most = min(max_sockets, layout.wire_room(design.frame, index))
-      if design.rings[index].sockets + 2 <= most { return index }
+    reaching = responsible_for(sockets, widest).filter(socket => socket.radius <= widest.band)
+    for socket in (reaching + [widest.left, widest.right]).sorted_by(
+      it => -it.plume.feather.width
+    ) {
+      most = min(max_sockets, layout.wire_room(design.frame, socket.ring))
+      if design.rings[socket.ring].sockets + 2 <= most { return socket.ring }
     }
   }
 

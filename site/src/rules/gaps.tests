@@ -52,3 +52,15 @@ test "filling stops when the wire is full" {
   expect layout.wire_room(:half_moon, 0) == 42
   expect filled(fan_of(Ring(:peacock, 4, 110, 110, [:white])), 1).rings[0].sockets == 42
 }
+
+test "filling thickens the ring with the wider feather" {
+  var design = fan_of(Ring(:ostrich, 3, 80, 80, [:white]))
+  design.rings.push(Ring(:pheasant, 21, 100, 100, [:white]))
+  expect filled(design, 4).rings[1].sockets == 21 and gaps_in(filled(design, 4)).is_empty()
+}
+
+test "a symmetrical fan's gaps are symmetrical" (any_design: Design) {
+  design = Design { ..any_design, is_symmetrical: true }
+  middles = gaps_in(design).flat_map(gap => gap.openings.map(it => it.from + it.to))
+  expect middles.count(it => it < -0.001) == middles.count(it => it > 0.001)
+}
