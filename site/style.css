@@ -74,3 +74,18 @@
   padding: 0.6rem 1rem;
   text-align: center;
 }
+
+@media print {
+  @page { margin: 14mm; }
+  .top-bar, .editor, .checks, .stage-bar, .stage [role="tablist"] { display: none !important; }
+
+  .app, .workbench, .stage, .stage [role="tabpanel"] {
+    display: block;
+    height: auto;
+    overflow: visible;
+    background: none;
+  }
+
+  /* A picture has no height of its own. */
+  .stage [role="tabpanel"]:not(:has(.paper)) { display: flex; height: 22cm; }
+}

@@ -70,6 +70,10 @@ pub fn Ring.available(self, length: Int) -> Length {
   length.clamp(@feather.shortest, @feather.longest)
 }
 
+pub fn Design.title(self) -> Str {
+  if @name.is_blank() { "Untitled" } else { @name.trim() }
+}
+
 pub fn Design.set_trimming(edit self, trimming: Trimming, is_worn: Bool) {
   @trimmings.retain(other => other != trimming)
   if is_worn { @trimmings.push(trimming) }

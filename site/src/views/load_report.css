@@ -2,7 +2,6 @@
 .figure { display: flex; flex: 4 1 16rem; min-height: 20rem; }
 
 .parts {
-  --spacing: 3px;
   display: grid;
   flex: 1 1 19rem;
   align-self: center;

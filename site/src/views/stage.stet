@@ -1,6 +1,7 @@
 // The middle of the page, which shows the design in one way at a time.
 import widgets/tabs
 import ../studio
+import ./assembly_card { AssemblyCard }
 import ./avenue_report { AvenueReport }
 import ./fitting { Fitting }
 import ./load_report { LoadReport }
@@ -11,6 +12,7 @@ pub table Showing | label: Str {
   silhouette      | "Silhouette"
   load            | "Load"
   avenue          | "Avenue"
+  card            | "Assembly card"
 }
 
 pub view Stage(edit showing: Showing) {
@@ -30,6 +32,7 @@ pub view Stage(edit showing: Showing) {
         :silhouette => <FlatView/>
         :load => <LoadReport review={studio.review}/>
         :avenue => <AvenueReport review={studio.review}/>
+        :card => <AssemblyCard review={studio.review}/>
       }
     </tabs.Panel>
   </section>

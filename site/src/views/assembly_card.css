@@ -1,0 +1,14 @@
+.overview { display: flex; flex-wrap: wrap; align-items: center; gap: 1rem; }
+.drawing { --bald: #008b9b; flex: 3 1 18rem; height: 18rem; }
+dl { display: flex; flex: 1 1 11rem; flex-direction: column; gap: 0.6rem; margin: 0; }
+
+/* This is a box to tick with a pen. */
+.tick::before {
+  content: "";
+  display: inline-block;
+  width: 0.75rem;
+  height: 0.75rem;
+  margin-right: 0.5rem;
+  border: 1px solid;
+  vertical-align: -0.1rem;
+}

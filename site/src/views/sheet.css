@@ -1,0 +1,49 @@
+.print-bar { padding: 0.75rem; text-align: center; }
+
+.paper {
+  --background: #fffdf8;
+  --card: #fffdf8;
+  --muted: #f4efe4;
+  --secondary: #f4efe4;
+  --accent: #ebe3d2;
+  --border: #ddd4c3;
+  --muted-foreground: #635a6e;
+  display: flex;
+  flex: none;
+  flex-direction: column;
+  gap: 1.4rem;
+  width: min(100% - 1.5rem, 50rem);
+  margin: 0 auto 1.5rem;
+  padding: clamp(0.9rem, 2.2vw, 2rem);
+  border-radius: 0.3rem;
+  background: var(--background);
+  color: var(--foreground);
+}
+
+/* Every table on a sheet has the same columns, and rows that are close enough to save paper. */
+.paper :global(table) { width: 100%; table-layout: fixed; }
+.paper :global(:is(th, td)) { height: auto; padding: 0.25rem 0.3rem; background: var(--background); }
+.paper :global(h3) { margin: 0 0 0.2rem; font-size: 1rem; break-after: avoid; }
+.paper :global(section) { break-inside: avoid; }
+.paper :global(.hint) { max-width: none; }
+
+header {
+  display: flex;
+  flex-wrap: wrap;
+  align-items: start;
+  justify-content: space-between;
+  gap: 0.75rem;
+  padding-bottom: 1rem;
+  border-bottom: 2px solid;
+}
+
+hgroup p { margin: 0; font-size: 0.8rem; letter-spacing: 0.12em; text-transform: uppercase; }
+h2 { margin: 0; font: 700 2rem var(--font-heading); overflow-wrap: anywhere; }
+dt { color: var(--muted-foreground); font-size: 0.8rem; }
+dd { margin: 0; font-weight: 600; }
+
+@media print {
+  .print-bar { display: none; }
+  .paper { --background: white; display: block; width: auto; margin: 0; padding: 0; }
+  .paper > :global(*) { margin-bottom: 1.2rem; }
+}
