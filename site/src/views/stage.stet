@@ -3,6 +3,7 @@ import widgets/tabs
 import ../studio
 import ./assembly_card { AssemblyCard }
 import ./avenue_report { AvenueReport }
+import ./dye_order { DyeOrder }
 import ./fitting { Fitting }
 import ./load_report { LoadReport }
 import ./flat_view { FlatView }
@@ -13,6 +14,7 @@ pub table Showing | label: Str {
   load            | "Load"
   avenue          | "Avenue"
   card            | "Assembly card"
+  dye             | "Dye order"
 }
 
 pub view Stage(edit showing: Showing) {
@@ -26,13 +28,15 @@ pub view Stage(edit showing: Showing) {
     >
       view label(item) { {item.label} }
     </tabs.Tabs>
-    <tabs.Panel id="stage">
+    // The key scrolls each panel back to its top.
+    <tabs.Panel id="stage" key={@showing}>
       match @showing {
         :dancer => <Fitting/>
         :silhouette => <FlatView/>
         :load => <LoadReport review={studio.review}/>
         :avenue => <AvenueReport review={studio.review}/>
         :card => <AssemblyCard review={studio.review}/>
+        :dye => <DyeOrder review={studio.review}/>
       }
     </tabs.Panel>
   </section>

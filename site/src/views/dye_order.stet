@@ -1,0 +1,63 @@
+// The bundles to dye in each color, for the whole group.
+import fields
+import extra/data_table { Query, column }
+import ../rules/bundles { Bath, Lot }
+import ../rules/review { Review }
+import ./dyes { Swatch }
+import ./sheet { Fact, Sheet }
+
+pub view DyeOrder(review: Review) {
+  live lots = bundles.lots(review.sockets, review.workshop)
+
+  workshop = review.workshop
+
+  <Sheet title="Dye order" review={review}>
+    <dl>
+      <Fact label="Dancers">{workshop.dancers.with_commas()}</Fact>
+      <Fact label="Plumes worn">{@lots.sum(lot => lot.for_group).with_commas()}</Fact>
+      <Fact label="Spares, at {workshop.spare_percent}%">
+        {@lots.sum(lot => lot.spares).with_commas()}
+      </Fact>
+      <Fact label="Bundles of {workshop.bundle_size}">
+        {@lots.sum(lot => lot.bundles).with_commas()}
+      </Fact>
+    </dl>
+    for bath in bundles.baths(@lots) key bath.dye { <BathLots bath={bath}/> }
+    <p class="hint">
+      "A bundle has one feather in one length, so each line is rounded up to whole bundles."
+    </p>
+  </Sheet>
+}
+
+data Row { plume: Text, per_fan: Int, for_group: Int, spares: Int, bundles: Int }
+
+pub Row is fields.Fields
+
+fn row_for(lot: Lot) -> Row {
+  Row {
+    plume: "{lot.stock.feather.label}, {lot.stock.length} cm",
+    per_fan: lot.per_fan,
+    for_group: lot.for_group,
+    spares: lot.spares,
+    bundles: lot.bundles,
+  }
+}
+
+view BathLots(bath: Bath) {
+  live columns = [
+    column("plume", "Plume", sortable: false, cell_class: "wrap"),
+    column("per_fan", "In a fan", sortable: false),
+    column("for_group", "Group", sortable: false),
+    column("spares", "Spares", sortable: false),
+    column("bundles", "Bundles", sortable: false, cell_class: "bundles"),
+  ]
+  live rows = bath.lots.sorted_by(lot => (Int(lot.stock.feather), lot.stock.length)).map(row_for)
+  live table = data_table.table(@rows, row => row.plume, @columns, Query { page_size: @rows.size })
+
+  <section>
+    <h3>
+      <Swatch dye={bath.dye}/>"{bath.dye.label}: {bath.bundles().with_noun("bundle", "bundles")}"
+    </h3>
+    <data_table.Table table={@table} label="{bath.dye.label} bundles" cards={false}/>
+  </section>
+}
