@@ -1,4 +1,5 @@
 .plan { width: 100%; height: 100%; }
+.thumbnail { width: 5.5rem; height: 4.5rem; }
 
 .wires { fill: none; stroke: #9a8fae; stroke-width: 0.7; }
 .wires circle { fill: #9a8fae; }

@@ -1,5 +1,6 @@
 // The fan laid flat and seen from the front. One unit of the drawing is a centimeter.
 import ../rules/catalog { Feather }
+import ../rules/design { Design }
 import ../rules/gaps { Gap }
 import ../rules/layout { Plume, Socket }
 import ../rules/review { Review }
@@ -25,6 +26,14 @@ pub view Plan(review: Review, can_pick: Bool = false, on.pick: Socket) {
     }
     for index, gap in review.gaps key index { <path class="gap" d={gap_path(gap)}/> }
     <Dimensions reach={reach}/>
+  </svg>
+}
+
+pub view Thumbnail(design: Design) {
+  <svg class="thumbnail" viewBox="-155 -155 310 255" aria-hidden="true">
+    for index, socket in back_to_front(layout.sockets(design)) key index {
+      <Vane socket={socket} can_pick={false}/>
+    }
   </svg>
 }
 

@@ -1,6 +1,7 @@
 // The design's name, and the commands that act on all of it.
 import icons { Icon }
 import ../studio
+import ./designs_menu { DesignsMenu }
 
 pub view TopBar() {
   <header class="top-bar">
@@ -32,5 +33,6 @@ pub view TopBar() {
     >
       <Icon name={icons.redo_2}/>
     </button>
+    <DesignsMenu/>
   </header>
 }

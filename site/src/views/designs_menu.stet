@@ -1,0 +1,56 @@
+// Opens examples, and saves and opens designs as files.
+import browser
+import icons { Icon }
+import json
+import uploads
+import widgets/menus
+import widgets/toasts
+import ../rules/design { Design }
+import ../rules/examples
+import ../studio
+import ./plan { Thumbnail }
+
+pub view DesignsMenu() {
+  <menus.Menu class="ghost" aria-label="Examples">
+    view label() {
+      <Icon name={icons.sparkles}/><span class="wide-only">"Examples"</span>
+    }
+    for example in examples.all key example.name {
+      <menus.MenuItem on.click={open(example)}>
+        <Thumbnail design={example}/>{example.name}
+      </menus.MenuItem>
+    }
+  </menus.Menu>
+  <uploads.FileButton
+    class="ghost"
+    aria-label="Open a file"
+    accept=".json"
+    multiple={false}
+    on.files={for file in value { open_file(file) }}
+  >
+    <Icon name={icons.folder_open}/><span class="wide-only">"Open a file"</span>
+  </uploads.FileButton>
+  <button class="ghost" aria-label="Save a copy" on.click={save()}>
+    <Icon name={icons.download}/><span class="wide-only">"Save a copy"</span>
+  </button>
+}
+
+fn open(design: Design) {
+  if design == studio.design { return }
+  toasts.show("Opened {design.title()}. Undo brings back {studio.design.title()}.")
+  studio.change(it => it = design)
+}
+
+action open_file(file: File) {
+  queue if running
+
+  if await Files.read_text(file) is some(text) and json.try_decode<Design>(text) is some(design) {
+    open(design)
+  } else {
+    toasts.show("That file isn't a backpiece design.", kind: :error)
+  }
+}
+
+fn save() {
+  Files.download(File([json.encode(studio.design)], "{studio.design.title()}.json"))
+}

@@ -1,0 +1,50 @@
+import json
+import test_tabs { BrowserTab, css }
+import ../helpers { drawn_colors, enter, open_with }
+import ../rules/samples { five_plumes }
+
+with test_tabs
+
+fn choose_file(tab: BrowserTab, text: Str) {
+  tab.add_file("fan.json", "application/json", text.bytes)
+  tab.type(css("input[type=file]"), "fan.json")
+}
+
+test "an example replaces the design but not the workshop, and can be undone" {
+  tab = open_with(five_plumes())
+  enter(tab, "Dancers", "10")
+  tab.click("Examples")
+  tab.click("Amazon")
+  expect tab.value("Design name") == "Amazon" and tab.value("Dancers") == "10"
+  tab.click("Undo")
+  expect tab.count(css(".plan .plume")) == 5
+}
+
+test "a saved copy opens as it was, painting and all" {
+  tab = open_with(five_plumes())
+  tab.click("Paint with Lime")
+  tab.click("Paint L2 of ring 1")
+  tab.type("Design name", " ")
+  tab.click("Save a copy")
+  saved = tab.downloads()[0]
+  expect saved.name == "Untitled.json"
+
+  tab.click("Clear the painting")
+  choose_file(tab, saved.text())
+  expect drawn_colors(tab) == "lime scarlet gold scarlet lime"
+}
+
+test "a file that isn't a possible design is refused" {
+  good = json.encode(five_plumes())
+  tab = open_with(five_plumes())
+  choose_file(
+    tab,
+    each(
+      "",
+      "[]",
+      good.replace(`"sockets":5`, `"sockets":1`),
+      good.replace(`"gold","scarlet"`, ""),
+    ),
+  )
+  expect tab.is_visible("That file isn't a backpiece design.") and tab.is_disabled("Undo")
+}
