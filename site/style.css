@@ -75,6 +75,26 @@
   text-align: center;
 }
 
+/* On a tablet, the checks go under the stage. */
+@media screen and (max-width: 70rem) {
+  .workbench { grid-template: minmax(0, 1fr) auto / 22rem minmax(0, 1fr); }
+  .editor { grid-row: span 2; }
+}
+
+/* On a phone, the page scrolls, and the dancer stays in view above the controls. */
+@media screen and (max-width: 50rem) {
+  .app { height: auto; min-height: 100dvh; }
+  .workbench { display: flex; flex-direction: column; }
+  .stage { order: -1; min-height: 60svh; }
+  .stage [role="tablist"] { gap: 0; justify-content: space-between; padding-inline: 0.6rem; }
+  .stage [role="tab"] { font-size: 0.8rem; }
+}
+
+@media screen and (max-width: 50rem) and (orientation: portrait) {
+  .stage:has(.turntable) { position: sticky; top: 0; z-index: 2; min-height: 48svh; }
+  html:has(.turntable) { scroll-padding-top: 50svh; }
+}
+
 @media print {
   @page { margin: 14mm; }
   .top-bar, .editor, .checks, .stage-bar, .stage [role="tablist"] { display: none !important; }

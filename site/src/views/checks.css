@@ -42,3 +42,14 @@
 }
 
 dd { margin: 0; font-size: 1.05rem; font-weight: 600; font-variant-numeric: tabular-nums; }
+
+@media (max-width: 70rem) {
+  .checks { grid-template-columns: 1fr 1fr; gap: 0.75rem 1.5rem; border-top: 1px solid var(--line); }
+  .outcome, .figures { grid-column: 1 / -1; }
+}
+
+@media (50rem < width <= 70rem) {
+  .checks { max-height: 38dvh; }
+  .figures { columns: 2; column-gap: 1.5rem; }
+  .figures div { padding: 0.25rem 0; }
+}

@@ -9,7 +9,7 @@ pub view Checks(review: Review, on.show_gaps) {
 
   workshop = review.workshop
 
-  <aside class="checks" aria-label="Checks">
+  <aside id="checks" class="checks" aria-label="Checks">
     <div class="outcome">
       <div role="status"><Verdict review={review}/></div>
       if not review.gaps.is_empty() {

@@ -1,6 +1,7 @@
 // The rotating dancer, and the controls that turn her.
 import icons { Icon }
 import ../pictures/camera { Camera }
+import ../studio
 import ./picture { Picture }
 
 const degrees_a_pixel = 0.6
@@ -60,6 +61,12 @@ pub view Fitting() {
       on.input={stop_at(value)}
     />
     <p class="hint wide-only">"Drag the dancer to turn her."</p>
+    // On a phone the checks are out of sight, below the controls.
+    if not studio.review.is_ready {
+      <button class="small danger narrow-only" on.click={Window.scroll_to("checks")}>
+        "Not ready"
+      </button>
+    }
   </footer>
 }
 

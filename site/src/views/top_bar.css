@@ -17,3 +17,9 @@
 }
 
 .name { flex: 0 1 16rem; min-width: 0; margin-right: auto; }
+
+@media (max-width: 50rem) {
+  .top-bar { flex-wrap: wrap; gap: 0.3rem 0; padding: 0.5rem 0.6rem; }
+  .top-bar h1 { flex-basis: 100%; margin: 0; font-size: 1.1rem; }
+  .name { flex: 1 1 5rem; }
+}

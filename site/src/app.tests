@@ -1,0 +1,41 @@
+import test_tabs { css, open_blank_tab }
+import ./helpers { open_with }
+import ./rules/examples
+import ./rules/samples { five_plumes }
+
+with test_tabs
+
+test "every view fits a phone" {
+  set_time_limit(120s)
+  tab = open_with(examples.firebird)
+  tab.resize(360, 740)
+  for showing in Showing.all {
+    tab.click(showing.label)
+    expect not tab.overflows_horizontally(css("html"))
+  }
+}
+
+test "on a phone, a warning beside the dancer leads to the checks" {
+  tab = open_with(five_plumes(), "dancer")
+  tab.click("Pause")
+  tab.resize(360, 740)
+  expect tab.bounding_box(css(".verdict")).y > 740.0
+  tab.click("Not ready")
+  stage = tab.bounding_box(css(".stage"))
+  expect stage.y + stage.height <= tab.bounding_box(css(".verdict")).y < 740.0
+}
+
+test "a damaged save, or an address that's wrong, still opens the page" {
+  tab = open_blank_tab()
+  tab.store(:local, "design", "not a design")
+  tab.visit("/?show=nothing")
+  expect tab.value("Design name") == "Firebird"
+}
+
+test "random clicks and typing don't break the page" {
+  set_time_limit(120s)
+  tab = open_with(five_plumes())
+  tab.set_reduced_motion(true)
+  tab.set_frame_rate(2)
+  tab.run_random_steps(80)
+}
