@@ -87,13 +87,14 @@ fn ring_part(design: Design, index: Int) -> Part {
   }
 }
 
+// Wind pushes square to a plate's face, and about as hard at any lean that a fan can have.
 fn wind_part(design: Design, headwind: Headwind) -> Part {
   sail = silhouette.sail(layout.sockets(design))
-  upright = F64(design.lean).to_radians().cos()
+  lean = F64(design.lean).to_radians()
   meters_a_second = F64(headwind) / 3.6
-  square_meters = sail.area * upright / 10_000.0
+  square_meters = sail.area / 10_000.0
   newtons = air_density / 2.0 * meters_a_second.powi(2) * drag_coefficient * square_meters
-  lever = harness_height + sail.height * upright
+  lever = sail.height + harness_height * lean.cos() + F64(design.frame.standoff) * lean.sin()
   Part {
     source: :wind,
     grams: 0,

@@ -1,4 +1,5 @@
 import ./design { Ring }
+import ./examples
 import ./samples { fan_of, five_plumes }
 
 test "an upright fan's load, part by part" {
@@ -44,4 +45,10 @@ test "no design weighs less than its frame and feathers" (design: Design) {
 
 test "wind never eases the pull" (design: Design, headwind: Headwind) {
   expect backward_pull(design, headwind) >= backward_pull(design, 0)
+}
+
+test "leaning a fan back is no way round the limit, even in a strong wind" {
+  design = examples.all[each(0..examples.all.size)]
+  expect backward_pull(Design { ..design, lean: 30 }, 30)
+    > backward_pull(Design { ..design, lean: 0 }, 30)
 }
