@@ -6,10 +6,12 @@ import ./picture { Picture }
 
 const degrees_a_pixel = 0.6
 
+// These outlast the view, so the dancer is as she was left after a look at another tab.
+var degrees = 0.0
+var seconds = 0.0
+var is_playing = not Window.matches_media("(prefers-reduced-motion: reduce)")
+
 pub view Fitting() {
-  var degrees = 0.0
-  var seconds = 0.0
-  var is_playing = not Window.matches_media("(prefers-reduced-motion: reduce)")
   var is_held = false
 
   fn turn(amount: F64) {

@@ -13,12 +13,14 @@ test "the picture has the design's colors, which change sides from behind" {
   expect stripes(tab, 0.4) == "E"
 }
 
-test "the dancer turns until she's paused" {
+test "the dancer turns until she's paused, and stays paused" {
   tab = open_with(two_tone(), "dancer")
   tab.set_frame_rate(10)
   wait(500ms)
   tab.click("Pause")
   paused_at = tab.value("Turn")
+  tab.click("Silhouette")
+  tab.click("Dancer")
   wait(500ms)
   expect paused_at != "0" and tab.value("Turn") == paused_at
 }
