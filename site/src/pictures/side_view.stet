@@ -8,6 +8,7 @@ import ./pen { Pen, line }
 
 const within_limit = "#6fe39a"
 const over_limit = "#ff8a8a"
+const night = "#1f1133"
 const breeze = "#a9c9f5"
 
 // An arrow is this many centimeters long when its force is at the limit.
@@ -62,7 +63,11 @@ fn draw_arrow(pen: Pen, from: Point, to: Point, color: Str) {
   line(pen, [from, to, barbs[0], to, barbs[1]], 2.0, color)
 }
 
+// The dark outline keeps the words readable where they cross a plume.
 fn write(pen: Pen, text: Str, x: F64, y: F64, color: Str) {
+  pen.stroke_style = night
+  pen.line_width = 4
+  pen.stroke_text(text, x, y)
   pen.fill_style = color
   pen.fill_text(text, x, y)
 }

@@ -38,8 +38,8 @@ const moon_queen = Design {
   ],
 }
 
-const butterfly = Design {
-  name: "Butterfly",
+const flamingo = Design {
+  name: "Flamingo",
   frame: :crest,
   lean: 14,
   trimmings: [:fringe],
@@ -69,4 +69,4 @@ const rainbow_wave = Design {
   ],
 }
 
-pub const all: List<Design> = [firebird, amazon, moon_queen, butterfly, rainbow_wave]
+pub const all: List<Design> = [firebird, amazon, moon_queen, flamingo, rainbow_wave]

@@ -12,3 +12,11 @@ dl { display: flex; flex: 1 1 11rem; flex-direction: column; gap: 0.6rem; margin
   border: 1px solid;
   vertical-align: -0.1rem;
 }
+
+section :global(thead th:is(:nth-child(1), :nth-child(3))) { width: 23%; }
+
+@media screen and (max-width: 30rem) {
+  section :global(tr :is(th, td)) { padding-inline: 0.1rem; font-size: 0.75rem; }
+  section :global(div table) { table-layout: auto; }
+  .tick::before { content: none; }
+}

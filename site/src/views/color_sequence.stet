@@ -70,5 +70,8 @@ pub view ColorSequence(index: Int, ring: Ring) {
       chosen={ring.colors[@chosen]}
       on.pick={studio.change(it => it.rings[index].colors[@chosen] = value)}
     />
+    if not ring.painted.is_empty() {
+      <p class="hint">"Plumes that you painted under Silhouette keep their own colors."</p>
+    }
   </div>
 }

@@ -1,5 +1,4 @@
 // The fan laid flat and seen from the front. One unit of the drawing is a centimeter.
-import ../rules/catalog { Feather }
 import ../rules/design { Design }
 import ../rules/gaps { Gap }
 import ../rules/layout { Plume, Socket }
