@@ -45,6 +45,7 @@ pub fn wire_length(frame: Frame, ring: Int) -> F64 {
 // Every socket of the fan, from the innermost ring outward.
 pub fn sockets(design: Design) -> List<Socket> {
   claim result.size == design.rings.sum(ring => ring.sockets)
+  claim result == range_list(0, design.rings.size).flat_map(index => ring_sockets(design, index))
 
   var all = List<Socket>()
   for index in 0..design.rings.size { all.append(ring_sockets(design, index)) }

@@ -38,6 +38,7 @@ pub type Review {
   // Those figures are this design's own, in this workshop's wind.
   claim @weight == load.weight(@design)
   claim @pull == load.backward_pull(@design, @workshop.headwind)
+  claim @sockets == layout.sockets(@design)
   // A design is never held back without a reason to show.
   claim @is_ready == @problems.is_empty()
 
