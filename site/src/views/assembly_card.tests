@@ -1,7 +1,7 @@
 import test_tabs { css }
 import ../helpers { enter, open_with, two_tone }
-import ../rules/design { Ring }
-import ../rules/samples { fan_of }
+import ../rules/design { Design, Ring }
+import ../rules/samples { fan_of, five_plumes }
 
 with test_tabs
 
@@ -49,4 +49,16 @@ test "a printout has the whole card, and none of the controls" {
   tab.set_printing(true)
   expect not tab.is_visible("Print the assembly card") and not tab.is_visible("Add a ring")
   expect tab.bounding_box(css(".app")).height >= tab.bounding_box(css(".paper")).height
+}
+
+test "the card's summary has the frame, the trimmings and the load" {
+  tab = open_with(Design { ..five_plumes(), trimmings: [:collar, :medallion] }, "card")
+  enter(tab, "Headwind", "0")
+  expect tab.texts(css(".fact dd")) == [
+    "Half moon, leaning back 0°",
+    "5",
+    "Jeweled collar, Gold medallion",
+    "2.23 kg and 0.17 kg",
+    "80",
+  ]
 }

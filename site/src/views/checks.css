@@ -25,7 +25,7 @@
 .gauge p { display: flex; align-items: baseline; justify-content: space-between; margin: 0 0 0.3rem; }
 .gauge b { font-size: 1.55rem; font-variant-numeric: tabular-nums; }
 .track { position: relative; height: 0.5rem; border-radius: 1rem; background: var(--line); }
-.level { height: 100%; border-radius: inherit; background: var(--success-mark); transition: width 0.15s; }
+.level { height: 100%; border-radius: inherit; background: var(--success-mark); }
 .limit { position: absolute; inset-block: -0.25rem; width: 2px; background: var(--foreground); }
 .over b { color: var(--destructive); }
 .over .level { background: var(--destructive); }

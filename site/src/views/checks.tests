@@ -26,3 +26,11 @@ test "going over either limit takes the ready mark away, and shows in the figure
   expect tab.texts(css(".gauge.over small")) == ["limit 0.60 kg"]
   expect tab.texts(css(".verdict li")) == ["It pulls back 0.06 kg too hard."]
 }
+
+test "a fan that weighs half the limit fills its gauge halfway to the mark" {
+  tab = open_with(five_plumes())
+  tab.store(:local, "workshop", `{"weight_limit": 2618}`)
+  level = tab.bounding_box(css(".outcome + .gauge .level"))
+  mark = tab.bounding_box(css(".outcome + .gauge .limit"))
+  expect (2.0 * level.width).is_near(mark.x - level.x, 1.0)
+}

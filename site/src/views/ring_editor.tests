@@ -73,3 +73,21 @@ test "a frame takes six rings, and undoing the chosen one chooses another" {
   tab.click("Undo")
   expect tab.is_visible("Ring 5") and listed(tab).size == 5
 }
+
+test "colors, edges and paint go to their own ring, and leave the others alone" {
+  tab = open_with(five_plumes())
+  tab.click("Add a ring")
+  tab.click("Change to Violet")
+  tab.type("Edge", "Staggered")
+  tab.click("Paint with Lime")
+  tab.press_in("Paint L2 of ring 2", "enter")
+  tab.click("Assembly card")
+  expect tab.texts(css("tbody tr")) == [
+    "C 0.0° Violet 60 cm 60 cm 1",
+    "L1 + R1 45.0° Violet 40 cm 40 cm 2",
+    "L2 + R2 90.0° Lime 40 cm 40 cm 2",
+    "C 0.0° Gold 60 cm 60 cm 1",
+    "L1 + R1 45.0° Scarlet 50 cm 50 cm 2",
+    "L2 + R2 90.0° Gold 40 cm 40 cm 2",
+  ]
+}
