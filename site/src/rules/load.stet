@@ -89,17 +89,18 @@ fn ring_part(design: Design, index: Int) -> Part {
 
 // Wind pushes square to a plate's face, and about as hard at any lean that a fan can have.
 fn wind_part(design: Design, headwind: Headwind) -> Part {
+  claim result.pull >= 0
+
   sail = silhouette.sail(layout.sockets(design))
   lean = F64(design.lean).to_radians()
   meters_a_second = F64(headwind) / 3.6
   square_meters = sail.area / 10_000.0
   newtons = air_density / 2.0 * meters_a_second.powi(2) * drag_coefficient * square_meters
   lever = sail.height + harness_height * lean.cos() + F64(design.frame.standoff) * lean.sin()
-  Part {
-    source: :wind,
-    grams: 0,
-    pull: rounded_up(newtons / gravity * 1000.0 * lever / harness_height),
-  }
+
+  // Wind below the belt tips the fan forward. That can't be counted on, since the dancer may stop.
+  pull = max(0, rounded_up(newtons / gravity * 1000.0 * lever / harness_height))
+  Part { source: :wind, grams: 0, pull }
 }
 
 // Rounding must never bring a design under a limit.

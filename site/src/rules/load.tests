@@ -47,6 +47,13 @@ test "wind never eases the pull" (design: Design, headwind: Headwind) {
   expect backward_pull(design, headwind) >= backward_pull(design, 0)
 }
 
+test "wind doesn't ease the pull of a fan that hangs below the belt" {
+  // The long end plumes point 40° from straight down, so the wind tips this fan forward.
+  drooping = Ring(:ostrich, 3, 35, 80, [:white])
+  design = Design { ..fan_of(drooping), frame: :sunburst, rings: List.filled(6, drooping) }
+  expect backward_pull(design, 30) == backward_pull(design, 0)
+}
+
 test "leaning a fan back is no way round the limit, even in a strong wind" {
   design = examples.all[each(0..examples.all.size)]
   expect backward_pull(Design { ..design, lean: 30 }, 30)
