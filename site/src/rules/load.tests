@@ -1,6 +1,7 @@
 import ./design { Ring }
 import ./examples
-import ./samples { fan_of, five_plumes }
+import ./model
+import ./samples { drawn, fan_of, five_plumes, six_rings }
 
 test "an upright fan's load, part by part" {
   design = Design { ..five_plumes(), trimmings: [:collar, :medallion] }
@@ -14,6 +15,44 @@ test "an upright fan's load, part by part" {
     Part { source: :wind, grams: 0, pull: 0 },
   ]
   expect weight(design) == 2229 and backward_pull(design, 0) == 162
+}
+
+test "each of six rings has its own wire, plumes and tips, and hangs 2 cm further back" {
+  // The wires weigh 37.7, 56.5, 75.4, 94.2, 113.1 and 131.9 g. A socket with its plume and tip
+  // weighs 9.8, 7.1, 19.6, 9, 20 and 12.6 g. The rings are from 10 to 20 cm behind the back.
+  expect parts(six_rings(), 0)[1..7] == [
+    Part { source: :ring(0), grams: 68, pull: 20 },
+    Part { source: :ring(1), grams: 85, pull: 30 },
+    Part { source: :ring(2), grams: 174, pull: 70 },
+    Part { source: :ring(3), grams: 149, pull: 68 },
+    Part { source: :ring(4), grams: 254, pull: 131 },
+    Part { source: :ring(5), grams: 246, pull: 141 },
+  ]
+  expect weight(six_rings()) == 1200 + 976 and backward_pull(six_rings(), 0) == 343 + 460
+}
+
+test "the wind meets all four of Firebird's rings" {
+  expect backward_pull(examples.firebird, 10) == 2916
+  expect_the_models_load(examples.firebird, 10)
+}
+
+test "the load is the plain model's" (design: Design, seed: u32, headwind: Headwind) {
+  set_time_limit(120s)
+  expect_the_models_load(design, 40)
+  expect_the_models_load(drawn(seed), headwind)
+}
+
+fn expect_the_models_load(design: Design, headwind: Headwind) {
+  // Each ring's weight and each part's pull is rounded up, by less than a gram.
+  (rings, trimmings) = (F64(design.rings.size), F64(Set.of(design.trimmings).size))
+  expect -1e-6 < F64(weight(design)) - model.weight(design) < rings
+
+  still = solid_parts(design).sum(part => part.pull)
+  expect -1e-6 < F64(still) - model.still_air_pull(design) < 1.0 + rings + trimmings
+
+  (blown, wind) = (wind_part(design, headwind).pull, model.wind(design, headwind))
+  expect -wind.margin <= F64(blown) - wind.pull < wind.margin + 1.0
+  expect backward_pull(design, headwind) == max(0, still + blown)
 }
 
 test "leaning puts a tip's weight furthest back" {

@@ -1,5 +1,7 @@
-// Small designs whose figures can be worked out by hand.
-import ./design { Design, Ring }
+// Small designs whose figures can be worked out by hand, and full-sized ones that are drawn by lot.
+import random
+import ./catalog { Dye, Feather, Frame, Tip, Trimming }
+import ./design { Design, Edge, Ring }
 
 // An upright half moon with one ring and no trimmings.
 pub fn fan_of(ring: Ring) -> Design {
@@ -8,3 +10,48 @@ pub fn fan_of(ring: Ring) -> Design {
 
 // From the left, the plumes are gold 40, scarlet 50, gold 60, scarlet 50 and gold 40.
 pub fn five_plumes() -> Design { fan_of(Ring(:ostrich, 5, 60, 40, [:gold, :scarlet])) }
+
+// An upright half moon with all six rings, no two alike, and every kind of feather and tip.
+pub fn six_rings() -> Design {
+  Design {
+    ..five_plumes(),
+    rings: [
+      Ring { ..Ring(:goose, 3, 20, 20, [:white]), tip: :crystal },
+      Ring(:rooster, 4, 30, 30, [:gold]),
+      Ring { ..Ring(:ostrich, 5, 40, 40, [:scarlet]), tip: :mirror },
+      Ring(:peacock, 6, 50, 50, [:gold]),
+      Ring { ..Ring(:pheasant, 7, 100, 100, [:black]), tip: :crystal },
+      Ring(:ostrich, 9, 40, 40, [:scarlet]),
+    ],
+  }
+}
+
+// A generated Design leans toward small numbers and the ends of ranges. Here every choice that the
+// editors offer is as likely as any other.
+pub fn drawn(seed: u32) -> Design {
+  var lot = random.new(seed)
+  rings = List.filled_by(1 + lot.below(6), _ => {
+    feather = Feather.all[lot.below(Feather.all.size)]
+    lengths = feather.longest - feather.shortest + 1
+    Ring {
+      feather,
+      sockets: 3 + lot.below(59),
+      left_length: feather.shortest + lot.below(lengths),
+      center_length: feather.shortest + lot.below(lengths),
+      right_length: feather.shortest + lot.below(lengths),
+      colors: List.filled_by(1 + lot.below(8), _ => Dye.all[lot.below(Dye.all.size)]),
+      band: 1 + lot.below(8),
+      edge: Edge.all[lot.below(Edge.all.size)],
+      tip: Tip.all[lot.below(Tip.all.size)],
+    }
+  })
+
+  Design {
+    name: "Drawn",
+    frame: Frame.all[lot.below(Frame.all.size)],
+    rings,
+    is_symmetrical: lot.below(2) == 0,
+    lean: lot.below(31),
+    trimmings: Trimming.all.filter(_ => lot.below(2) == 0),
+  }
+}

@@ -1,0 +1,148 @@
+// A slow, plain model of a fan's shape and load, to compare the real code with. It takes each
+// plume's angle and length from the layout, and nothing else from the code that it checks. So it
+// has its own copy of every measurement, and one that's corrected has to be corrected here too.
+import ./catalog { Feather, Frame, Tip, Trimming }
+import ./design { Design }
+import ./layout { Socket }
+
+data FrameFacts { degrees: F64, first_wire: F64, spacing: F64, standoff: F64, grams: F64 }
+
+fn frame_facts(frame: Frame) -> FrameFacts {
+  (degrees, first_wire, spacing, standoff, grams) = match frame {
+    :crest => (120.0, 22.0, 13.0, 8.0, 1000.0)
+    :half_moon => (180.0, 20.0, 10.0, 10.0, 1200.0)
+    :shell => (220.0, 18.0, 11.0, 12.0, 1400.0)
+    :sunburst => (280.0, 18.0, 9.0, 15.0, 1700.0)
+  }
+
+  FrameFacts { degrees, first_wire, spacing, standoff, grams }
+}
+
+data FeatherFacts { grams_per_cm: F64, longest: F64, width: F64, root_power: F64, tip_power: F64 }
+
+fn feather_facts(feather: Feather) -> FeatherFacts {
+  (grams_per_cm, longest, width, root_power, tip_power) = match feather {
+    :goose => (0.09, 35.0, 7.0, 0.45, 0.4)
+    :rooster => (0.07, 50.0, 7.0, 0.55, 0.6)
+    :ostrich => (0.19, 80.0, 20.0, 0.8, 0.45)
+    :peacock => (0.08, 110.0, 12.0, 1.5, 0.35)
+    :pheasant => (0.12, 130.0, 6.0, 0.25, 0.6)
+  }
+
+  FeatherFacts { grams_per_cm, longest, width, root_power, tip_power }
+}
+
+table tip_grams(tip: Tip) -> F64 {
+  :bare    => 0.0
+  :crystal => 3.0
+  :mirror  => 7.0
+}
+
+// Something that hangs `behind` centimeters behind the wearer's back.
+data Mass { grams: F64, behind: F64 }
+
+table trimming_mass(trimming: Trimming) -> Mass {
+  :medallion => Mass { grams: 320.0, behind: 18.0 }
+  :fringe    => Mass { grams: 450.0, behind: 14.0 }
+  :lights    => Mass { grams: 380.0, behind: 16.0 }
+  :collar    => Mass { grams: 600.0, behind: -22.0 }
+}
+
+fn turn(socket: Socket) -> F64 { (F64(socket.angle) / 10.0).to_radians() }
+
+fn masses(design: Design) -> List<Mass> {
+  frame = frame_facts(design.frame)
+  var all: List<Mass> = [Mass { grams: frame.grams, behind: frame.standoff }]
+  for trimming in Set.of(design.trimmings) { all.push(trimming_mass(trimming)) }
+  for socket in layout.sockets(design) {
+    (ring, length) = (F64(socket.ring), F64(socket.plume.length))
+    root = frame.first_wire + ring * frame.spacing
+    plane = frame.standoff + ring * 2.0
+    slope = turn(socket).cos() * F64(design.lean).to_radians().sin()
+
+    // A socket weighs 5 g, and carries an equal share of a wire that weighs 0.6 g a centimeter.
+    wire = 0.6 * root * frame.degrees.to_radians() / F64(design.rings[socket.ring].sockets)
+    vane = length * feather_facts(socket.plume.feather).grams_per_cm
+    all.push(Mass { grams: 5.0 + wire, behind: plane + slope * root })
+    all.push(Mass { grams: vane, behind: plane + slope * (root + length / 2.0) })
+    all.push(Mass { grams: tip_grams(socket.plume.tip), behind: plane + slope * (root + length) })
+  }
+
+  all
+}
+
+pub fn weight(design: Design) -> F64 { masses(design).sum(mass => mass.grams) }
+
+pub fn still_air_pull(design: Design) -> F64 {
+  masses(design).sum(mass => mass.grams * mass.behind) / 35.0
+}
+
+// How far a vane reaches to each side of its quill, at this distance from the hub.
+fn half_width(socket: Socket, distance: F64) -> F64 {
+  facts = feather_facts(socket.plume.feather)
+  (length, a, b) = (F64(socket.plume.length), facts.root_power, facts.tip_power)
+  along = (distance - F64(socket.radius)) / length
+  if along <= 0.0 or along >= 1.0 { return 0.0 }
+  peak = a.pow(a) * b.pow(b) / (a + b).pow(a + b)
+  facts.width / 2.0 * (length / facts.longest).sqrt() * along.pow(a) * (1.0 - along).pow(b) / peak
+}
+
+// The squares are this many centimeters across, and the paper has this many on each side of the
+// hub.
+const square = 0.5
+const paper = 460
+
+// Lays the fan on squared paper, and gives the height above the hub of each square that it covers.
+fn covered_heights(sockets: [Socket]) -> List<F64> {
+  var is_covered = List.filled(4 * paper * paper, false), heights = List<F64>()
+  for socket in sockets {
+    (sine, cosine) = (turn(socket).sin(), turn(socket).cos())
+    (left, right) = squares_beside(socket, sine)
+    (bottom, top) = squares_beside(socket, cosine)
+    for row in bottom..top {
+      for column in left..right {
+        (x, y) = ((F64(column) + 0.5) * square, (F64(row) + 0.5) * square)
+        aside = (x * cosine - y * sine).abs()
+        at = (row + paper) * 2 * paper + column + paper
+        if aside < 10.0
+            and not is_covered[at]
+            and aside < half_width(socket, x * sine + y * cosine) {
+          is_covered[at] = true
+          heights.push(y)
+        }
+      }
+    }
+  }
+
+  heights
+}
+
+// The rows or columns within 10 cm of a quill, which is as far as any vane reaches.
+fn squares_beside(socket: Socket, slope: F64) -> (Int, Int) {
+  (root, tip) = (slope * F64(socket.radius), slope * F64(socket.radius + socket.plume.length))
+  (from, to) = ((min(root, tip) - 10.0) / square, (max(root, tip) + 10.0) / square)
+  (from.floor().to_int_clamped(), to.ceil().to_int_clamped())
+}
+
+// The pull that the wind makes at the straps, and how far off that may be, both in grams.
+pub data Wind { pull: F64, margin: F64 }
+
+pub fn wind(design: Design, kilometers_an_hour: Int) -> Wind {
+  speed = F64(kilometers_an_hour) * 1000.0 / 3600.0
+  pascals = 0.8 * 1.2 * speed * speed / 2.0
+  grams_a_square = pascals * (square / 100.0).powi(2) / 0.00981
+  lean = F64(design.lean).to_radians()
+  standoff = frame_facts(design.frame).standoff
+  heights = covered_heights(layout.sockets(design))
+
+  // The wind pushes each square backward and downward, and both turn the harness about its belt.
+  moment = heights.sum(height => {
+    (above_belt, behind) = (35.0 + height * lean.cos(), standoff + height * lean.sin())
+    grams_a_square * (lean.cos() * above_belt + lean.sin() * behind)
+  })
+
+  // Squares are counted whole, and the real code bends each vane round the hub. So the two can
+  // differ by 1.5% and a hundred squares.
+  (pull, force) = (max(0.0, moment / 35.0), grams_a_square * F64(heights.size))
+  Wind { pull, margin: 0.015 * max(pull, force) + 100.0 * grams_a_square }
+}
