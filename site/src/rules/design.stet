@@ -74,6 +74,13 @@ pub fn Design.title(self) -> Str {
   if @name.is_blank() { "Untitled" } else { @name.trim() }
 }
 
+// A file can list a trimming twice, but it's only worn once.
+pub fn Design.worn_trimmings(self) -> List<Trimming> {
+  claim every trimming: Trimming { result.has(trimming) == @trimmings.has(trimming) }
+
+  Trimming.all.filter(trimming => @trimmings.has(trimming))
+}
+
 pub fn Design.set_trimming(edit self, trimming: Trimming, is_worn: Bool) {
   @trimmings.retain(other => other != trimming)
   if is_worn { @trimmings.push(trimming) }

@@ -1,8 +1,8 @@
 // Estimates what the wearer carries. The harness pivots on its waist belt, so whatever hangs behind
 // the back, and the wind on the fan, is felt as a backward pull at the shoulder straps.
-import ./catalog { Trimming }
-import ./design { Design }
-import ./layout { Socket }
+import ./catalog { Frame, Trimming }
+import ./design { Design, max_rings }
+import ./layout { Plume, Socket }
 import ./silhouette
 import ./workshop { Headwind }
 
@@ -40,10 +40,47 @@ pub fn position(design: Design, ring: Int, radians: F64, radius: F64) -> Positio
   }
 }
 
-pub fn weight(design: Design) -> Int { solid_parts(design).sum(part => part.grams) }
+// All that a fan is made of, in milligrams.
+pub spec fn materials(design: Design) -> Int {
+  design.frame.grams * 1000
+    + range_list(0, design.rings.size).sum(ring => ring_materials(design, ring))
+    + design.worn_trimmings().sum(trimming => trimming.grams) * 1000
+}
+
+spec fn ring_materials(design: Design, ring: Int) -> Int {
+  wire_materials(design.frame, ring)
+    + layout.ring_sockets(design, ring).sum(socket => socket_materials(socket))
+}
+
+// A degree of wire weighs a little over 10.47 mg for each centimeter of its radius.
+spec fn wire_materials(frame: Frame, ring: Int) -> Int {
+  (frame.hub_radius + ring * frame.ring_spacing) * frame.degrees * 1047 / 100
+}
+
+spec fn socket_materials(socket: Socket) -> Int {
+  plume = socket.plume
+  5000 + plume.length * plume.feather.milligrams_per_cm + plume.tip.milligrams
+}
+
+pub fn weight(design: Design) -> Int {
+  // Nothing is left out.
+  claim result * 1000 >= materials(design)
+
+  solid_parts(design).sum(part => part.grams)
+}
+
+// The pull of the frame, every ring and every trimming, on a dancer who's standing still.
+pub spec fn standing_pull(design: Design) -> Int {
+  frame_part(design.frame).pull
+    + range_list(0, design.rings.size).sum(ring => ring_part(design, ring).pull)
+    + design.worn_trimmings().sum(trimming => trimming_part(trimming).pull)
+}
 
 // A fan that pulls forward has no backward pull.
 pub fn backward_pull(design: Design, headwind: Headwind) -> Int {
+  claim result >= standing_pull(design)
+  claim result == max(0, standing_pull(design) + wind_part(design, headwind).pull)
+
   max(0, parts(design, headwind).sum(part => part.pull))
 }
 
@@ -52,13 +89,34 @@ pub fn parts(design: Design, headwind: Headwind) -> List<Part> {
 }
 
 fn solid_parts(design: Design) -> List<Part> {
-  var all: List<Part> = [hanging(:frame, design.frame.grams, design.frame.standoff)]
-  for index in 0..design.rings.size { all.push(ring_part(design, index)) }
-  for trimming in Trimming.all.filter(it => design.trimmings.has(it)) {
-    all.push(hanging(:trimming(trimming), trimming.grams, trimming.behind))
+  claim result.sum(part => part.grams) * 1000 >= materials(design)
+  claim result.sum(part => part.pull) == standing_pull(design)
+
+  [frame_part(design.frame)] + ring_parts(design) + trimming_parts(design)
+}
+
+fn frame_part(frame: Frame) -> Part { hanging(:frame, frame.grams, frame.standoff) }
+
+fn ring_parts(design: Design) -> List<Part> {
+  spec rings = range_list(0, design.rings.size)
+  claim result.sum(part => part.grams) * 1000 >= rings.sum(ring => ring_materials(design, ring))
+  claim result.sum(part => part.pull) == rings.sum(ring => ring_part(design, ring).pull)
+
+  var all = List<Part>()
+  for index in 0..design.rings.size {
+    invariant all.sum(part => part.grams) * 1000
+      >= range_list(0, index).sum(ring => ring_materials(design, ring))
+
+    all.push(ring_part(design, index))
   }
 
   all
+}
+
+fn trimming_parts(design: Design) -> List<Part> { design.worn_trimmings().map(trimming_part) }
+
+fn trimming_part(trimming: Trimming) -> Part {
+  hanging(:trimming(trimming), trimming.grams, trimming.behind)
 }
 
 fn hanging(source: Source, grams: Int, behind: Int) -> Part {
@@ -66,25 +124,42 @@ fn hanging(source: Source, grams: Int, behind: Int) -> Part {
 }
 
 fn ring_part(design: Design, index: Int) -> Part {
+  claim result.grams * 1000 >= ring_materials(design, index)
+
   sockets = layout.ring_sockets(design, index)
-  wire = layout.wire_length(design.frame, index) * wire_milligrams_per_cm
-  mount = F64(socket_milligrams) + wire / F64(sockets.size)
-  var milligrams = 0.0, moment = 0.0
+  wire = wire_milligrams(design.frame, index)
+  plumes =
+    sockets.sum(it => socket_milligrams + vane_milligrams(it.plume) + it.plume.tip.milligrams)
+  Part {
+    source: :ring(index),
+    grams: (wire + plumes).ceil_div(1000),
+    pull: ring_pull(design, sockets, wire),
+  }
+}
+
+fn wire_milligrams(frame: Frame, ring: Int) -> Int {
+  require 0 <= ring < max_rings
+  claim result >= wire_materials(frame, ring)
+
+  rounded_up(layout.wire_length(frame, ring) * wire_milligrams_per_cm)
+}
+
+fn vane_milligrams(plume: Plume) -> Int { plume.length * plume.feather.milligrams_per_cm }
+
+// Each socket carries an equal share of the wire, which weighs `wire` milligrams.
+fn ring_pull(design: Design, sockets: [Socket], wire: Int) -> Int {
+  mount = F64(socket_milligrams) + F64(wire) / F64(sockets.size)
+  var moment = 0.0
   for socket in sockets {
     plume = socket.plume
-    vane = F64(plume.length * plume.feather.milligrams_per_cm)
+    vane = F64(vane_milligrams(plume))
     for (mass, along) in [(mount, 0.0), (vane, 0.5), (F64(plume.tip.milligrams), 1.0)] {
       radius = F64(socket.radius) + F64(plume.length) * along
-      milligrams += mass
-      moment += mass * position(design, index, socket.radians(), radius).behind
+      moment += mass * position(design, socket.ring, socket.radians(), radius).behind
     }
   }
 
-  Part {
-    source: :ring(index),
-    grams: rounded_up(milligrams / 1000.0),
-    pull: rounded_up(moment / 1000.0 / harness_height),
-  }
+  rounded_up(moment / 1000.0 / harness_height)
 }
 
 // Wind pushes square to a plate's face, and about as hard at any lean that a fan can have.
@@ -104,6 +179,6 @@ fn wind_part(design: Design, headwind: Headwind) -> Part {
 }
 
 // Rounding must never bring a design under a limit.
-fn rounded_up(grams: F64) -> Int {
-  grams.ceil().to_int() else panic("a load is a finite number")
+fn rounded_up(amount: F64) -> Int {
+  amount.ceil().to_int() else panic("a load is a finite number")
 }

@@ -35,6 +35,10 @@ pub type Review {
   claim if @is_ready {
     @weight <= @workshop.weight_limit and @pull <= @workshop.pull_limit
   }
+  // Whatever the estimates say, nobody carries more than the limit in the catalog's materials, and
+  // a ready design doesn't rely on the wind to ease its pull.
+  claim if @is_ready { load.materials(@design) <= @workshop.weight_limit * 1000 }
+  claim if @is_ready { load.standing_pull(@design) <= @workshop.pull_limit }
   // Those figures are this design's own, in this workshop's wind.
   claim @weight == load.weight(@design)
   claim @pull == load.backward_pull(@design, @workshop.headwind)
