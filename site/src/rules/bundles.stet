@@ -3,6 +3,8 @@ import ./catalog { Dye, Feather }
 import ./layout { Plume, Socket }
 import ./workshop { Workshop }
 
+part proofs/bundles
+
 // Plumes are sold in lengths that go up by this many centimeters, and are then cut to size.
 const length_step = 10
 
@@ -15,7 +17,16 @@ pub data Lot { stock: Stock, per_fan: Int, for_group: Int, spares: Int, bundles:
 // All the lots that are dyed one color.
 pub data Bath { dye: Dye, lots: List<Lot> }
 
-pub fn Bath.bundles(self) -> Int { @lots.sum(lot => lot.bundles) }
+pub fn Bath.bundles(self) -> Int {
+  claim result == bundles_in(@lots)
+
+  @lots.sum(lot => lot.bundles)
+}
+
+spec fn bundles_in(all: [Lot]) -> Int { all.sum(lot => lot.bundles) }
+
+// All that's dyed for the group, with its totals.
+pub data Order { baths: List<Bath>, for_group: Int, spares: Int, bundles: Int }
 
 pub fn stock_for(plume: Plume) -> Stock {
   claim result.dye == plume.dye and result.feather == plume.feather
@@ -34,6 +45,8 @@ pub spec fn covers(bundles: Int, per_fan: Int, workshop: Workshop) -> Bool {
 }
 
 fn lot_for(stock: Stock, per_fan: Int, workshop: Workshop) -> Lot {
+  claim result.stock == stock and result.per_fan == per_fan
+  claim result.for_group == per_fan * workshop.dancers
   claim covers(result.bundles, per_fan, workshop)
   claim not covers(result.bundles - 1, per_fan, workshop)
 
@@ -48,7 +61,7 @@ fn lot_for(stock: Stock, per_fan: Int, workshop: Workshop) -> Lot {
   }
 }
 
-pub fn lots(sockets: [Socket], workshop: Workshop) -> List<Lot> {
+fn lots(sockets: [Socket], workshop: Workshop) -> List<Lot> {
   // No socket is forgotten, and nothing is ordered twice.
   claim every socket in sockets {
     any lot in result { lot.stock == stock_for(socket.plume) }
@@ -61,13 +74,28 @@ pub fn lots(sockets: [Socket], workshop: Workshop) -> List<Lot> {
   // Each lot covers the whole group and its spares, and wouldn't with one bundle fewer.
   claim every lot in result {
     lot.per_fan == sockets.count(socket => stock_for(socket.plume) == lot.stock)
+      and lot.for_group == lot.per_fan * workshop.dancers
       and covers(lot.bundles, lot.per_fan, workshop)
       and not covers(lot.bundles - 1, lot.per_fan, workshop)
   }
 
-  stocks_used(sockets).map(
-    stock => lot_for(stock, sockets.count(socket => stock_for(socket.plume) == stock), workshop)
-  )
+  claim result.sum(lot => lot.for_group) == sockets.size * workshop.dancers
+  claim covers(bundles_in(result), sockets.size, workshop)
+
+  stocks = stocks_used(sockets)
+  var all = List<Lot>()
+  for at, stock in stocks {
+    invariant all.map(lot => lot.stock) == stocks[..at]
+    invariant all.sum(lot => lot.per_fan)
+      == stocks[..at].sum(done => sockets.count(socket => stock_for(socket.plume) == done))
+
+    all.push(lot_for(stock, sockets.count(socket => stock_for(socket.plume) == stock), workshop))
+  }
+
+  proof stocks_add_up(sockets, stocks)
+  prove all.sum(lot => lot.per_fan) == sockets.size
+  proof lots_add_up(all, workshop)
+  all
 }
 
 fn stocks_used(sockets: [Socket]) -> List<Stock> {
@@ -86,11 +114,74 @@ fn stocks_used(sockets: [Socket]) -> List<Stock> {
 }
 
 // Groups the lots by color, in the catalog's order.
-pub fn baths(all: [Lot]) -> List<Bath> {
+fn baths(all: [Lot]) -> List<Bath> {
   claim every lot in all {
     any bath in result { bath.dye == lot.stock.dye and bath.lots.has(lot) }
   }
 
-  every_bath = Dye.all.map(dye => Bath { dye, lots: all.filter(lot => lot.stock.dye == dye) })
-  every_bath.filter(bath => not bath.lots.is_empty())
+  claim every bath in result {
+    every lot in bath.lots { all.has(lot) and lot.stock.dye == bath.dye }
+  }
+
+  claim result.sum(bath => bundles_in(bath.lots)) == bundles_in(all)
+
+  proof colors_add_up(all)
+  var found = List<Bath>()
+  for at, dye in Dye.all {
+    invariant every lot in all {
+      if Int(lot.stock.dye) < at {
+        any bath in found { bath.dye == lot.stock.dye and bath.lots.has(lot) }
+      }
+    }
+
+    invariant found.sum(bath => bundles_in(bath.lots))
+      == Dye.all[..at].sum(done => bundles_in(all.filter(lot => lot.stock.dye == done)))
+
+    bath = bath_of(dye, all)
+    if not bath.lots.is_empty() { found.push(bath) }
+  }
+
+  found
+}
+
+fn bath_of(dye: Dye, all: [Lot]) -> Bath {
+  claim result.dye == dye
+  claim every lot: Lot {
+    result.lots.has(lot) == (all.has(lot) and lot.stock.dye == dye)
+  }
+
+  claim bundles_in(result.lots) == bundles_in(all.filter(lot => lot.stock.dye == dye))
+
+  alike = all.filter(lot => lot.stock.dye == dye)
+  Bath { dye, lots: alike.sorted_by(lot => (Int(lot.stock.feather), lot.stock.length)) }
+}
+
+// Whether every socket has a line under its own color, with enough bundles for all the sockets that
+// share it on every dancer, and for their spares.
+pub spec fn dresses_the_group(order: Order, sockets: [Socket], workshop: Workshop) -> Bool {
+  every socket in sockets {
+    any bath in order.baths {
+      bath.dye == socket.plume.dye and any lot in bath.lots {
+        lot.stock == stock_for(socket.plume)
+          and covers(lot.bundles, sockets.count(it => stock_for(it.plume) == lot.stock), workshop)
+      }
+    }
+  }
+}
+
+pub fn order_for(sockets: [Socket], workshop: Workshop) -> Order {
+  claim dresses_the_group(result, sockets, workshop)
+
+  // The totals are for the whole fan, and agree with the lines below them.
+  claim result.for_group == sockets.size * workshop.dancers
+  claim covers(result.bundles, sockets.size, workshop)
+  claim result.bundles == result.baths.sum(bath => bundles_in(bath.lots))
+
+  all = lots(sockets, workshop)
+  Order {
+    baths: baths(all),
+    for_group: all.sum(lot => lot.for_group),
+    spares: all.sum(lot => lot.spares),
+    bundles: all.sum(lot => lot.bundles),
+  }
 }

@@ -1,5 +1,6 @@
 // Judges whether a design is ready to be made.
 import ./avenue { Formation }
+import ./bundles { Order, covers, dresses_the_group }
 import ./design { Design }
 import ./gaps { Gap }
 import ./layout { Socket }
@@ -18,11 +19,12 @@ pub type Problem =
   | drags
   | crowded(ring: Int, room: Int)
 
-// Only this file can make a Review, so the page can't pair a verdict with some other design.
+// Only this file makes a Review, so the page can't pair a verdict or an order with another design.
 pub type Review {
   pub readonly design: Design,
   pub readonly workshop: Workshop,
   pub readonly sockets: List<Socket>,
+  pub readonly order: Order,
   pub readonly weight: Int,
   pub readonly pull: Int,
   pub readonly gaps: List<Gap>,
@@ -43,6 +45,10 @@ pub type Review {
   claim @weight == load.weight(@design)
   claim @pull == load.backward_pull(@design, @workshop.headwind)
   claim @sockets == layout.sockets(@design)
+  // The order is for all of those sockets, and covers the whole group plus spares.
+  claim dresses_the_group(@order, @sockets, @workshop)
+  claim covers(@order.bundles, @design.rings.sum(ring => ring.sockets), @workshop)
+  claim @order == bundles.order_for(@sockets, @workshop)
   // A design is never held back without a reason to show.
   claim @is_ready == @problems.is_empty()
 
@@ -69,6 +75,7 @@ pub fn Review.new(design: Design, workshop: Workshop) -> Review {
     design,
     workshop,
     sockets,
+    order: bundles.order_for(sockets, workshop),
     weight,
     pull,
     gaps: bald,

@@ -1,12 +1,9 @@
 // The verdict on a design, and the figures behind it.
 import icons { Icon }
-import ../rules/bundles
 import ../rules/review { Problem, Review }
 import ../units { kilograms, meters }
 
 pub view Checks(review: Review, on.show_gaps) {
-  live bundle_count = bundles.lots(review.sockets, review.workshop).sum(lot => lot.bundles)
-
   workshop = review.workshop
 
   <aside id="checks" class="checks" aria-label="Checks">
@@ -27,7 +24,7 @@ pub view Checks(review: Review, on.show_gaps) {
         label="Plumes for {workshop.dancers.with_noun("dancer", "dancers")}"
         amount={(review.sockets.size * workshop.dancers).with_commas()}
       />
-      <Figure label="Bundles, with spares" amount={@bundle_count.with_commas()}/>
+      <Figure label="Bundles, with spares" amount={review.order.bundles.with_commas()}/>
     </dl>
   </aside>
 }

@@ -7,22 +7,16 @@ import ./dyes { Swatch }
 import ./sheet { Fact, Sheet }
 
 pub view DyeOrder(review: Review) {
-  live lots = bundles.lots(review.sockets, review.workshop)
-
-  workshop = review.workshop
+  (order, workshop) = (review.order, review.workshop)
 
   <Sheet title="Dye order" review={review}>
     <dl>
       <Fact label="Dancers">{workshop.dancers.with_commas()}</Fact>
-      <Fact label="Plumes worn">{@lots.sum(lot => lot.for_group).with_commas()}</Fact>
-      <Fact label="Spares, at {workshop.spare_percent}%">
-        {@lots.sum(lot => lot.spares).with_commas()}
-      </Fact>
-      <Fact label="Bundles of {workshop.bundle_size}">
-        {@lots.sum(lot => lot.bundles).with_commas()}
-      </Fact>
+      <Fact label="Plumes worn">{order.for_group.with_commas()}</Fact>
+      <Fact label="Spares, at {workshop.spare_percent}%">{order.spares.with_commas()}</Fact>
+      <Fact label="Bundles of {workshop.bundle_size}">{order.bundles.with_commas()}</Fact>
     </dl>
-    for bath in bundles.baths(@lots) key bath.dye { <BathLots bath={bath}/> }
+    for bath in order.baths key bath.dye { <BathLots bath={bath}/> }
     <p class="hint">
       "A bundle has one feather in one length, so each line is rounded up to whole bundles."
     </p>
@@ -51,7 +45,7 @@ view BathLots(bath: Bath) {
     column("spares", "Spares", sortable: false),
     column("bundles", "Bundles", sortable: false, cell_class: "bundles"),
   ]
-  live rows = bath.lots.sorted_by(lot => (Int(lot.stock.feather), lot.stock.length)).map(row_for)
+  live rows = bath.lots.map(row_for)
   live table = data_table.table(@rows, row => row.plume, @columns, Query { page_size: @rows.size })
 
   <section>
