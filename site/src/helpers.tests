@@ -28,6 +28,23 @@ pub fn enter(tab: BrowserTab, setting: Str, text: Str) {
   tab.press("enter")
 }
 
+// In print, the sheet's one table has this many rows, and nothing round it cuts any of them off.
+pub fn expect_rows_on_paper(tab: BrowserTab, count: Int) {
+  // This is the width of an A4 sheet inside its margins.
+  width = 688
+  tab.resize(width, 1000)
+  tab.set_printing(true)
+  rows = tab.bounding_boxes(css("tbody tr"))
+  expect rows.size == count
+  expect rows.all(row => row.x >= 0.0 and row.x + row.width <= F64(width))
+  expect tab.texts(css("td")).size == count * tab.count(css("th"))
+
+  last = rows[count - 1]
+  for around in tab.bounding_boxes(css(":has(tbody)")) {
+    expect last.y + last.height <= around.y + around.height + 1.0
+  }
+}
+
 // A fan that's scarlet on the left and emerald on the right.
 pub fn two_tone() -> Design {
   ring = Ring { ..Ring(:ostrich, 16, 80, 80, [:scarlet, :emerald]), band: 8 }

@@ -1,7 +1,7 @@
 import test_tabs { css }
 import ../helpers { open_with }
 import ../rules/design { Design, Ring }
-import ../rules/samples { fan_of, five_plumes }
+import ../rules/samples { fan_of, five_plumes, six_rings }
 
 with test_tabs
 
@@ -9,6 +9,20 @@ test "the figures are the design's own" {
   tab = open_with(five_plumes())
   expect tab.texts(css(".figures dd")) == ["1.20 m", "4", "8", "5", "400", "10"]
   expect tab.texts(css(".verdict li")) == ["It has 4 bald gaps."]
+}
+
+test "the figures take in all six rings" {
+  // The fifth ring is the widest, at 60 + 100 cm each way. The lots are 6, 8, 11, 25 and 13
+  // bundles.
+  tab = open_with(six_rings())
+  figures = tab.texts(css(".figures > div"))
+  expect figures[0] == "Width 3.20 m"
+  expect figures[2..] == [
+    "Dancers abreast 3",
+    "Plumes in a fan 34",
+    "Plumes for 80 dancers 2,720",
+    "Bundles, with spares 63",
+  ]
 }
 
 test "going over either limit takes the ready mark away, and shows in the figures" {

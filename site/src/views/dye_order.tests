@@ -1,6 +1,12 @@
-import test_tabs { css }
-import ../helpers { enter, open_with }
-import ../rules/samples { five_plumes }
+import json
+import test_tabs { BrowserTab, css }
+import ../helpers { enter, expect_rows_on_paper, open_with }
+import ../rules/catalog { Dye, Feather }
+import ../rules/design { Design, Ring }
+import ../rules/examples
+import ../rules/layout
+import ../rules/samples { drawn, five_plumes, six_rings }
+import ../rules/workshop { Workshop }
 
 with test_tabs
 
@@ -23,4 +29,86 @@ test "the order follows the workshop's numbers, and plumes that were painted by 
   enter(tab, "Plumes in a bundle", "35")
   expect tab.texts(css("h3")) == ["Gold: 3 bundles", "Scarlet: 3 bundles", "Lime: 2 bundles"]
   expect tab.texts(css("tbody tr"))[2] == "Ostrich, 60 cm 1 33 3 2"
+}
+
+fn lines_under(tab: BrowserTab, dye: Dye) -> List<Text> {
+  tab.texts(css("table[aria-label='{dye.label} bundles'] tbody tr"))
+}
+
+test "the order has all six rings, and rings of the same plume share a line" {
+  tab = open_with(six_rings(), "dye")
+  expect tab.texts(css(".fact dd")) == ["80", "2,720", "272", "63"]
+  expect tab.texts(css("h3, tbody tr")) == [
+    "White: 6 bundles",
+    "Goose, 20 cm 3 240 24 6",
+    "Gold: 19 bundles",
+    "Rooster, 30 cm 4 320 32 8",
+    "Peacock, 50 cm 6 480 48 11",
+    "Scarlet: 25 bundles",
+    "Ostrich, 40 cm 14 1120 112 25",
+    "Black: 13 bundles",
+    "Pheasant, 100 cm 7 560 56 13",
+  ]
+}
+
+test "Firebird's gold has all six of its lines" {
+  expect lines_under(open_with(examples.firebird, "dye"), :gold) == [
+    "Ostrich, 40 cm 6 480 48 11",
+    "Ostrich, 50 cm 13 1040 104 23",
+    "Pheasant, 70 cm 2 160 16 4",
+    "Pheasant, 80 cm 4 320 32 8",
+    "Pheasant, 90 cm 4 320 32 8",
+    "Pheasant, 100 cm 5 400 40 9",
+  ]
+}
+
+test "a color is printed whole, even with every length of every feather" {
+  rings = Feather.all.map(feather => Ring(feather, 41, feather.longest, feather.shortest, [:gold]))
+  tab = open_with(Design { ..five_plumes(), rings }, "dye")
+  expect_rows_on_paper(tab, 3 + 3 + 5 + 7 + 9)
+}
+
+test "all fifteen colors are listed" {
+  rings: List<Ring> = [
+    Ring(:goose, 16, 20, 20, Dye.all[..8]),
+    Ring(:goose, 14, 20, 20, Dye.all[8..]),
+  ]
+  tab = open_with(Design { ..five_plumes(), rings }, "dye")
+  expect tab.texts(css("h3")) == Dye.all.map(dye => "{dye.label}: 4 bundles")
+}
+
+test "whoever dyes what the sheet says can dress the group, and has the spares left" {
+  set_time_limit(120s)
+  seed = each(0..25)
+  design = drawn(u32(seed))
+  workshop = Workshop {
+    dancers: 1 + 37 * seed,
+    spare_percent: 4 * seed,
+    bundle_size: 73 - 3 * seed,
+  }
+
+  tab = open_with(design, "dye")
+  tab.store(:local, "workshop", json.encode(workshop))
+
+  var worn = Map<(Dye, Text), Int>()
+  for socket in layout.sockets(design) {
+    plume = socket.plume
+    name = "{plume.feather.label}, {(plume.length + 9) / 10 * 10} cm"
+    worn.get_or_insert((plume.dye, name), 0) += workshop.dancers
+  }
+
+  var total = 0
+  for dye in Dye.all {
+    for line in lines_under(tab, dye) {
+      words = line.words().list()
+      ordered = words[6].to_int() else panic("a line ends with its bundles")
+      needed = worn.swap_remove((dye, words[..3].join(" "))) else panic("nobody wears {line}")
+      expect (ordered * workshop.bundle_size - needed) * 100 >= needed * workshop.spare_percent
+      total += ordered
+    }
+  }
+
+  expect worn.is_empty()
+  expect tab.texts(css(".fact:last-child dd, .figures > :last-child dd"))
+    == [total.with_commas(), total.with_commas()]
 }
