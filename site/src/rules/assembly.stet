@@ -15,6 +15,11 @@ pub fn steps(design: Design, ring: Int) -> List<Step> {
   // The steps call for exactly as many plumes as there are sockets, so the center counts once.
   claim result.sum(step => step.plume_count()) == design.rings[ring].sockets
 
+  // Every socket has a step, with the plume that the design has there.
+  claim every socket in layout.ring_sockets(design, ring) {
+    any step in result { step.socket == socket or step.twin == socket }
+  }
+
   // Two sockets only share a step if they're mirror images, and a center socket never does.
   claim every step in result {
     if step.twin is some(twin) { are_twins(step.socket, twin) and twin.place != 0 }

@@ -57,6 +57,15 @@ pub fn ring_sockets(design: Design, index: Int) -> List<Socket> {
   require 0 <= index < design.rings.size
   claim result.size == design.rings[index].sockets
 
+  // Each is on this ring's wire, with the ring's tip and a length that its feather comes in.
+  claim every socket in result {
+    socket.ring == index
+      and socket.radius == design.frame.hub_radius + index * design.frame.ring_spacing
+      and socket.plume.feather == design.rings[index].feather
+      and socket.plume.tip == design.rings[index].tip
+      and socket.plume.feather.shortest <= socket.plume.length <= socket.plume.feather.longest
+  }
+
   // A symmetrical design matches plume for plume.
   claim if design.is_symmetrical {
     every at in 0..result.size { are_twins(result[at], result[result.size - 1 - at]) }

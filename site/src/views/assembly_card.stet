@@ -25,7 +25,7 @@ pub view AssemblyCard(review: Review) {
           if design.trimmings.is_empty() {
             "None"
           } else {
-            {design.trimmings.map(it => it.label).join(", ")}
+            {Set.of(design.trimmings).map(it => it.label).join(", ")}
           }
         </Fact>
         <Fact label="Weight and backward pull">

@@ -1,7 +1,8 @@
 import test_tabs { css }
-import ../helpers { enter, open_with, two_tone }
+import ../helpers { enter, expect_rows_on_paper, open_with, two_tone }
 import ../rules/design { Design, Ring }
-import ../rules/samples { fan_of, five_plumes }
+import ../rules/layout
+import ../rules/samples { drawn, fan_of, five_plumes, six_rings }
 
 with test_tabs
 
@@ -23,6 +24,57 @@ test "a lopsided ring has a line for every socket, however many there are" {
   expect rows.size == 61
   expect rows[0] == "L30 90.0° Scarlet 80 cm 80 cm 1"
     and rows[60] == "R30 90.0° Emerald 80 cm 80 cm 1"
+  expect_rows_on_paper(tab, 61)
+}
+
+test "the card has all six rings, from the outside in" {
+  tab = open_with(six_rings(), "card")
+  expect tab.texts(css(".fact"))[1] == "Plumes in one fan 34"
+  expect tab.texts(css("h3")) == [
+    "Ring 6: 9 ostrich plumes, 70 cm from the hub",
+    "Ring 5: 7 pheasant plumes with crystal tips, 60 cm from the hub",
+    "Ring 4: 6 peacock plumes, 50 cm from the hub",
+    "Ring 3: 5 ostrich plumes with mirror tips, 40 cm from the hub",
+    "Ring 2: 4 rooster plumes, 30 cm from the hub",
+    "Ring 1: 3 goose plumes with crystal tips, 20 cm from the hub",
+  ]
+  expect tab.count(css(".paper .plume")) == 34
+}
+
+test "whoever follows the printed card fills each socket once, with the design's plume" {
+  set_time_limit(120s)
+  design = drawn(u32(each(0..15)))
+  tab = open_with(design, "card")
+  for ring in 0..design.rings.size {
+    var built = List<Text>()
+    for line in tab.texts(css("table[aria-label^='Ring {ring + 1}'] tbody tr")) {
+      words = line.words().list()
+      (names, angle_at) = if words[1] == "+" {
+        ([words[0], words[2]][..], 3)
+      } else {
+        (words[..1], 1)
+      }
+
+      expect words[words.size - 1] == "{names.size}"
+      for name in names {
+        built.push("{name} {words[angle_at..words.size - 1].join(" ")}")
+      }
+    }
+
+    designed = layout.ring_sockets(design, ring).map(socket => {
+      (angle, length) = (socket.angle.abs(), socket.plume.length)
+      bundle = (length + 9) / 10 * 10
+      "{socket.name()} {angle / 10}.{angle % 10}° {socket.plume.dye.label} {bundle} cm {length} cm"
+    })
+
+    expect built.sorted() == designed.sorted()
+  }
+}
+
+test "a trimming that a file lists twice is on the card once, as it's weighed" {
+  tab = open_with(Design { ..five_plumes(), trimmings: [:fringe, :fringe] }, "card")
+  enter(tab, "Headwind", "0")
+  expect tab.texts(css(".fact dd"))[2..4] == ["Bead fringe", "1.76 kg and 0.56 kg"]
 }
 
 test "the card follows the rings as they come and go" {
