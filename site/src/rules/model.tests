@@ -87,6 +87,22 @@ fn half_width(socket: Socket, distance: F64) -> F64 {
   facts.width / 2.0 * (length / facts.longest).sqrt() * along.pow(a) * (1.0 - along).pow(b) / peak
 }
 
+// How far the fan reaches in a direction, which is in degrees clockwise from straight up. This
+// follows both edges of every vane, half a millimeter at a time.
+pub fn reach(sockets: [Socket], degrees: F64) -> F64 {
+  var furthest = 0.0
+  for socket in sockets {
+    between = turn(socket) - degrees.to_radians()
+    for step in 0..=socket.plume.length * 20 {
+      distance = F64(socket.radius) + F64(step) / 20.0
+      edge = distance * between.cos() + half_width(socket, distance) * between.sin().abs()
+      furthest = max(furthest, edge)
+    }
+  }
+
+  furthest
+}
+
 // The squares are this many centimeters across, and the paper has this many on each side of the
 // hub.
 const square = 0.5

@@ -94,7 +94,8 @@ pub fn extent(sockets: [Socket]) -> Extent {
   for socket in sockets {
     (sine, cosine) = (socket.radians().sin(), socket.radians().cos())
     for step in 0..=outline_steps {
-      along = F64(step) / F64(outline_steps)
+      // The steps are closest together at the tip, where the outline turns most sharply.
+      along = 1.0 - (F64(step) / F64(outline_steps)).powi(2)
       radius = F64(socket.radius) + F64(socket.plume.length) * along
       half = vane_width(socket.plume) * fullness(socket.plume.feather, along) / 2.0
       reach.left = max(reach.left, half * cosine.abs() - radius * sine)

@@ -1,6 +1,7 @@
 import ./design { Design, Ring }
 import ./layout
-import ./samples { fan_of, five_plumes }
+import ./model
+import ./samples { drawn, fan_of, five_plumes }
 
 test "a half moon is as wide as its end plumes reach" {
   reach = extent(layout.sockets(five_plumes()))
@@ -16,6 +17,27 @@ test "a lopsided fan reaches further on its long side" {
   design.rings[0].right_length = 80
   reach = extent(layout.sockets(design))
   expect reach.left.is_near(60.0, 0.01) and reach.right.is_near(100.0, 0.01)
+}
+
+test "a blunt tip's corner counts toward the width" {
+  // A crest's end plumes are 60° from upright. A vane that's 0.8 cm short of its tip is 5.66 cm
+  // wide, and reaches 101.2 * sin 60° + 2.83 * cos 60° = 89.06 cm, where the tip reaches 88.33 cm.
+  design = Design { ..fan_of(Ring(:ostrich, 15, 80, 80, [:white])), frame: :crest }
+  expect model.reach(layout.sockets(design), 90.0).is_near(89.06, 0.01)
+  expect extent(layout.sockets(design)).width() == 179
+}
+
+test "a fan reaches as far each way as the plain model's, to 2 mm" {
+  sockets = layout.sockets(drawn(u32(each(0..60))))
+  reach = extent(sockets)
+  for (found, degrees) in [
+    (reach.up, 0.0),
+    (reach.right, 90.0),
+    (reach.down, 180.0),
+    (reach.left, 270.0),
+  ] {
+    expect found.is_near(model.reach(sockets, degrees), 0.2)
+  }
 }
 
 test "plumes that stand apart add their areas, and one that's hidden adds none" {
