@@ -28,12 +28,13 @@ pub fn enter(tab: BrowserTab, setting: Str, text: Str) {
   tab.press("enter")
 }
 
-// In print, the sheet's one table has this many rows, and nothing round it cuts any of them off.
+// In print, the sheet has its verdict and one table of this many rows, none of which is cut off.
 pub fn expect_rows_on_paper(tab: BrowserTab, count: Int) {
   // This is the width of an A4 sheet inside its margins.
   width = 688
   tab.resize(width, 1000)
   tab.set_printing(true)
+  expect tab.is_visible(css(".paper .verdict"))
   rows = tab.bounding_boxes(css("tbody tr"))
   expect rows.size == count
   expect rows.all(row => row.x >= 0.0 and row.x + row.width <= F64(width))

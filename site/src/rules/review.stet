@@ -45,12 +45,27 @@ pub type Review {
   claim @weight == load.weight(@design)
   claim @pull == load.backward_pull(@design, @workshop.headwind)
   claim @sockets == layout.sockets(@design)
+  claim identical(@gaps, gaps.find(@sockets, @workshop.widest_gap))
+  claim identical(@extent, silhouette.extent(@sockets))
+  claim @formation == avenue.formation(@extent.width(), @workshop)
   // The order is for all of those sockets, and covers the whole group plus spares.
   claim dresses_the_group(@order, @sockets, @workshop)
   claim covers(@order.bundles, @design.rings.sum(ring => ring.sockets), @workshop)
   claim @order == bundles.order_for(@sockets, @workshop)
   // A design is never held back without a reason to show.
   claim @is_ready == @problems.is_empty()
+  // Each of these faults holds a design back, and nothing else does.
+  claim @is_ready
+    == not (@weight > @workshop.weight_limit
+      or @pull > @workshop.pull_limit
+      or @gaps.size > 0
+      or @formation.width > @workshop.avenue_width
+      or @extent.down > hub_height
+      or is_crowded(@design))
+
+spec fn is_crowded(design: Design) -> Bool {
+  any index, ring in design.rings { ring.sockets > layout.wire_room(design.frame, index) }
+}
 
 pub fn Review.new(design: Design, workshop: Workshop) -> Review {
   claim identical(result.design, design) and result.workshop == workshop
@@ -87,6 +102,8 @@ pub fn Review.new(design: Design, workshop: Workshop) -> Review {
 }
 
 fn crowded_rings(design: Design) -> List<Problem> {
+  claim result.is_empty() == not is_crowded(design)
+
   var found = List<Problem>()
   for index, ring in design.rings {
     room = layout.wire_room(design.frame, index)

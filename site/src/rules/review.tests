@@ -1,5 +1,6 @@
 import ./design { Ring }
-import ./samples { fan_of, five_plumes }
+import ./model
+import ./samples { drawn, fan_of, five_plumes, six_rings }
 
 // The frame is 1,200 g and pulls 343 g. The ring is 37.7 + 21 * (5 + 15.2) g, and pulls 132 g.
 fn full_fan() -> Design { fan_of(Ring(:ostrich, 21, 80, 80, [:white])) }
@@ -31,4 +32,40 @@ test "a fan that reaches the road isn't ready" {
   design = Design { ..fan_of(long), frame: :sunburst, rings: List.filled(6, long) }
   expect Review(design, Workshop {}).problems.has(:drags)
   expect not Review(Design { ..design, frame: :shell }, Workshop {}).problems.has(:drags)
+}
+
+test "a fan that's just clear of the road doesn't drag" {
+  // The end plumes reach (63 + 117) * 0.766 = 137.9 cm below the hub, or 138.7 cm if they're
+  // longer.
+  length = each(117, 118)
+  ring = Ring(:pheasant, 21, length, length, [:white])
+  design = Design { ..fan_of(ring), frame: :sunburst, rings: List.filled(6, ring) }
+  expect Review(design, Workshop {}).problems.has(:drags) == (length == 118)
+}
+
+test "each wire has its own room" {
+  // A crest's first three wires are 46.1, 73.3 and 100.5 cm long, and a socket takes 1.5 cm.
+  var design = Design { ..six_rings(), frame: :crest }
+  for edit ring in design.rings { ring.sockets = 61 }
+  expect Review(design, Workshop {}).problems.filter(it => it is :crowded(_, _))
+    == [:crowded(0, 31), :crowded(1, 49)]
+}
+
+test "a limit just under the plain model's load holds any design back, and says why" (seed: u32) {
+  set_time_limit(120s)
+  design = drawn(seed)
+  wind = model.wind(design, 15)
+  weight = model.weight(design)
+  pull = model.still_air_pull(design) + wind.pull - wind.margin
+  workshop = Workshop {
+    headwind: 15,
+    weight_limit: (weight - 1.0).to_int_clamped(500, 30_000),
+    pull_limit: (pull - 1.0).to_int_clamped(500, 30_000),
+  }
+
+  review = Review(design, workshop)
+  expect not review.is_ready and review.problems.any(it => it is :too_heavy(_))
+
+  // No workshop can set a limit below 500 g.
+  if pull > 500.0 { expect review.problems.any(it => it is :pulls_too_hard(_)) }
 }
