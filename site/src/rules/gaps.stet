@@ -1,4 +1,5 @@
 // Finds bald gaps, which are places where the fan should look solid but can be seen through.
+import ./catalog { Feather, Frame }
 import ./design { Design, max_sockets }
 import ./layout { Socket }
 import ./silhouette
@@ -31,6 +32,12 @@ pub fn find(sockets: [Socket], allowed: GapWidth) -> List<Gap> {
   }
 
   gaps.sorted_by(gap => -(gap.widest().width() * 100.0).to_int_clamped())
+}
+
+// Openings are only looked for between vanes, so every plume has to reach past the next wire. A
+// band that was bare all the way round would be missed.
+claim every frame: Frame {
+  every feather: Feather { feather.shortest > frame.ring_spacing }
 }
 
 fn openings_in(sockets: [Socket], band: Int) -> List<Opening> {

@@ -1,5 +1,6 @@
 import ./design { Ring }
-import ./samples { fan_of, five_plumes }
+import ./model
+import ./samples { drawn, fan_of, five_plumes }
 
 fn gaps_in(design: Design, allowed: GapWidth = 4) -> List<Gap> {
   find(layout.sockets(design), allowed)
@@ -63,4 +64,24 @@ test "a symmetrical fan's gaps are symmetrical" (any_design: Design) {
   design = Design { ..any_design, is_symmetrical: true }
   middles = gaps_in(design).flat_map(gap => gap.openings.map(it => it.from + it.to))
   expect middles.count(it => it < -0.001) == middles.count(it => it > 0.001)
+}
+
+test "the gaps are the plain model's bald stretches, with the widest first" (seed: u32) {
+  set_time_limit(120s)
+  var design = drawn(seed)
+
+  // Few fans would be bald with all their sockets.
+  for edit ring in design.rings { ring.sockets = 3 + ring.sockets / 4 }
+  (sockets, allowed) = (layout.sockets(design), 1 + Int(seed) % 8)
+  found = find(sockets, allowed)
+  openings = found.flat_map(gap => gap.openings).sorted_by(opening => opening.from)
+  for band in 0..220 {
+    widths = openings.filter(opening => opening.band == band).map(opening => opening.width())
+    expected = model.bald_widths(sockets, F64(band) + 0.5, allowed)
+    expect widths.size == expected.size
+    for at, width in widths { expect width.is_near(expected[at], 1e-6) }
+  }
+
+  widest = found.first()?.widest().width() else 0.0
+  expect openings.all(opening => opening.width() < widest + 0.01)
 }

@@ -103,6 +103,59 @@ pub fn reach(sockets: [Socket], degrees: F64) -> F64 {
   furthest
 }
 
+table solid_percent(feather: Feather) -> Int {
+  :goose               => 65
+  :rooster or :peacock => 55
+  :ostrich             => 75
+  :pheasant            => 40
+}
+
+// Whether this point is between two neighbors in a ring, and below the shoulders of both.
+fn should_be_solid(sockets: [Socket], distance: F64, radians: F64) -> Bool {
+  // The wearer's back is in front of all that's inside the first wire.
+  if distance < F64(sockets[0].radius) { return false }
+  for at in 1..sockets.size {
+    pair = sockets[at - 1..=at]
+    if pair[0].ring != pair[1].ring or radians < turn(pair[0]) or radians > turn(pair[1]) {
+      continue
+    }
+
+    is_below = pair.all(socket => {
+      solid = F64(socket.plume.length * solid_percent(socket.plume.feather))
+      (distance - F64(socket.radius)) * 100.0 <= solid
+    })
+
+    if is_below { return true }
+  }
+
+  false
+}
+
+// The width of each bald stretch of a circle round the hub, from left to right. It looks from one
+// end of the frame to the other, whether or not there are vanes there.
+pub fn bald_widths(sockets: [Socket], distance: F64, allowed: Int) -> List<F64> {
+  end = turn(sockets[sockets.size - 1])
+  var vanes: List<(F64, F64)> = [(-end, -end), (end, end)]
+  for socket in sockets {
+    half = half_width(socket, distance) / distance
+    if half > 0.0 { vanes.push((turn(socket) - half, turn(socket) + half)) }
+  }
+
+  // A stretch is bare if every vane that began before it has also ended.
+  (starts, stops) =
+    (vanes.map(it => it.0).sorted_by(it => it), vanes.map(it => it.1).sorted_by(it => it))
+  var widths = List<F64>()
+  for at in 1..vanes.size {
+    (from, to) = (stops[at - 1], starts[at])
+    width = (to - from) * distance
+    if width > F64(allowed) and should_be_solid(sockets, distance, (from + to) / 2.0) {
+      widths.push(width)
+    }
+  }
+
+  widths
+}
+
 // The squares are this many centimeters across, and the paper has this many on each side of the
 // hub.
 const square = 0.5
