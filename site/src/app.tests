@@ -1,5 +1,5 @@
 import test_tabs { css, open_blank_tab }
-import ./helpers { open_with }
+import ./helpers { enter, open_with, two_tone }
 import ./rules/examples
 import ./rules/samples { five_plumes }
 
@@ -23,6 +23,16 @@ test "on a phone, a warning beside the dancer leads to the checks" {
   tab.click("Not ready")
   stage = tab.bounding_box(css(".stage"))
   expect stage.y + stage.height <= tab.bounding_box(css(".verdict")).y < 740.0
+}
+
+test "on a phone, that warning also shows for a full fan that's too heavy" {
+  tab = open_with(two_tone(), "dancer")
+  tab.click("Pause")
+  tab.resize(360, 740)
+  warning = css(".stage button", text: "Not ready")
+  expect not tab.is_visible(warning)
+  enter(tab, "Weight limit", "1.5")
+  expect tab.is_visible(warning)
 }
 
 test "a damaged save, or an address that's wrong, still opens the page" {

@@ -14,6 +14,9 @@ pub live design: Design = @saved_design.value
 pub live workshop: Workshop = @saved_workshop.value
 pub live review = Review(@design, @workshop)
 
+// The verdict and the order are always for the design and the workshop that the editors show.
+tested claim @review.design == @design and @review.workshop == @workshop
+
 var history = undo.History<Design>.new(200)
 var is_adjusting = false
 

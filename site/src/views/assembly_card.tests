@@ -10,6 +10,7 @@ test "the card pairs twins, and lists the center plume once" {
   tab = open_with(fan_of(Ring(:ostrich, 5, 62, 40, [:gold, :scarlet])), "card")
   tab.type("Tips", "Mirror")
   expect tab.texts(css("h3")) == ["Ring 1: 5 ostrich plumes with mirror tips, 20 cm from the hub"]
+  expect tab.texts(css("thead tr")) == ["Socket Angle Color Bundle Cut to Plumes"]
   expect tab.texts(css("tbody tr")) == [
     "C 0.0° Gold 70 cm 62 cm 1",
     "L1 + R1 45.0° Scarlet 60 cm 51 cm 2",
@@ -113,4 +114,6 @@ test "the card's summary has the frame, the trimmings and the load" {
     "2.23 kg and 0.17 kg",
     "80",
   ]
+  enter(tab, "Dancers", "1200")
+  expect tab.texts(css(".fact"))[4] == "Fans to make 1,200"
 }

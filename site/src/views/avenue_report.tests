@@ -16,3 +16,12 @@ test "the picture's front row has as many dancers as the caption says" {
   expect tab.is_visible("Not one dancer fits across")
     and tab.is_visible("It's wider than the avenue.")
 }
+
+test "the space between fans counts toward a row's width" {
+  tab = open_with(two_tone(), "avenue")
+  enter(tab, "Space between fans", "76")
+  expect tab.texts(css(".caption > *")) == [
+    "Room for 4 abreast, so the group makes 20 rows",
+    "With 76 cm between fans, a full row takes 10.28 m of the avenue's 13.00 m.",
+  ]
+}

@@ -1,6 +1,7 @@
 import json
 import test_tabs { BrowserTab, css }
 import ../helpers { drawn_colors, enter, open_with }
+import ../rules/examples
 import ../rules/samples { five_plumes }
 
 with test_tabs
@@ -32,6 +33,21 @@ test "a saved copy opens as it was, painting and all" {
   tab.click("Clear the painting")
   choose_file(tab, saved.text())
   expect drawn_colors(tab) == "lime scarlet gold scarlet lime"
+}
+
+test "a copy has the whole design, and opening one leaves the workshop's limits in force" {
+  tab = open_with(examples.firebird)
+  enter(tab, "Weight limit", "3")
+  enter(tab, "Pull limit", "2")
+  workshop = tab.stored(:local, "workshop")
+  tab.click("Save a copy")
+  expect tab.downloads()[0].text() == json.encode(examples.firebird)
+
+  tab.type("Design name", "Toucan")
+  choose_file(tab, tab.downloads()[0].text())
+  expect tab.stored(:local, "design") == json.encode(examples.firebird)
+  expect tab.stored(:local, "workshop") == workshop
+  expect tab.texts(css(".gauge.over small")) == ["limit 3.00 kg", "limit 2.00 kg"]
 }
 
 test "a file that isn't a possible design is refused" {

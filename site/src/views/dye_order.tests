@@ -15,6 +15,7 @@ test "the order lists each color's bundles for eighty dancers and their spares" 
   expect tab.texts(css(".fact"))
     == ["Dancers 80", "Plumes worn 400", "Spares, at 10% 40", "Bundles of 50 10"]
   expect tab.texts(css("h3")) == ["Gold: 6 bundles", "Scarlet: 4 bundles"]
+  expect tab.texts(css("thead tr"))[0] == "Plume In a fan Group Spares Bundles"
   expect tab.texts(css("tbody tr"))
     == ["Ostrich, 40 cm 2 160 16 4", "Ostrich, 60 cm 1 80 8 2", "Ostrich, 50 cm 2 160 16 4"]
 }
@@ -29,6 +30,10 @@ test "the order follows the workshop's numbers, and plumes that were painted by 
   enter(tab, "Plumes in a bundle", "35")
   expect tab.texts(css("h3")) == ["Gold: 3 bundles", "Scarlet: 3 bundles", "Lime: 2 bundles"]
   expect tab.texts(css("tbody tr"))[2] == "Ostrich, 60 cm 1 33 3 2"
+
+  // Each line's spares are rounded up, to 5, 5 and 3.
+  expect tab.texts(css(".fact"))
+    == ["Dancers 33", "Plumes worn 165", "Spares, at 7% 13", "Bundles of 35 8"]
 }
 
 fn lines_under(tab: BrowserTab, dye: Dye) -> List<Text> {
