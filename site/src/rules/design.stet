@@ -88,6 +88,8 @@ pub fn Design.set_trimming(edit self, trimming: Trimming, is_worn: Bool) {
 
 // The new ring goes outside the others, and starts as a copy of the last one in another color.
 pub fn Design.add_ring(edit self) {
+  claim every ring in @rings[old @rings.size..] { ring.painted.is_empty() }
+
   if @rings.size == max_rings { return }
   last = @rings[@rings.size - 1]
   @rings.push(Ring { ..last, colors: [last.unused_dye()], painted: Map() })
@@ -104,6 +106,8 @@ pub fn Design.paint(edit self, ring: Int, place: Int, dye: Dye) {
 }
 
 pub fn Design.clear_paint(edit self) {
+  claim every ring in @rings { ring.painted.is_empty() }
+
   for edit ring in @rings { ring.painted = Map() }
 }
 

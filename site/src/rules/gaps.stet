@@ -1,6 +1,6 @@
 // Finds bald gaps, which are places where the fan should look solid but can be seen through.
 import ./catalog { Feather, Frame }
-import ./design { Design, max_sockets }
+import ./design { Design, Ring, max_sockets }
 import ./layout { Socket }
 import ./silhouette
 import ./workshop { GapWidth }
@@ -93,6 +93,13 @@ fn Gap.leads_to(self, next: Opening) -> Bool {
 
 // Adds sockets beside the widest gap until there are no gaps, or no room for more sockets.
 pub fn filled(take design: Design, allowed: GapWidth) -> Design {
+  // Only the counts change. None goes down, or up past the room on its wire.
+  claim identical(result, Design { ..old design, rings: result.rings })
+  claim result.rings.size == old design.rings.size
+  claim every index, ring in result.rings {
+    is_thickened(old design.rings[index], ring, layout.wire_room(result.frame, index))
+  }
+
   while ring_to_thicken(design, allowed) is some(index) {
     // Adding a pair keeps the center plume, if there is one.
     design.rings[index].sockets += 2
@@ -101,8 +108,18 @@ pub fn filled(take design: Design, allowed: GapWidth) -> Design {
   design
 }
 
+spec fn is_thickened(before: Ring, after: Ring, room: Int) -> Bool {
+  identical(after, Ring { ..before, sockets: after.sockets })
+    and before.sockets <= after.sockets <= max(before.sockets, room)
+}
+
 // The widest feather that reaches a gap will close it with the fewest plumes.
 fn ring_to_thicken(design: Design, allowed: GapWidth) -> Int? {
+  claim if result is some(index) {
+    0 <= index < design.rings.size
+      and design.rings[index].sockets + 2 <= min(max_sockets, layout.wire_room(design.frame, index))
+  }
+
   sockets = layout.sockets(design)
   for gap in find(sockets, allowed) {
     widest = gap.widest()

@@ -28,6 +28,12 @@ test "without symmetry, colors run from the left and each end has its own length
     == ["L2 gold 40", "L1 gold 50", "C scarlet 60", "R1 scarlet 70", "R2 gold 80"]
 }
 
+test "wide stripes go through the whole sequence, and then start again" {
+  ring = Ring { ..Ring(:goose, 15, 20, 20, [:gold, :lime, :sky]), band: 2 }
+  expect sockets(fan_of(ring))[7..].map(socket => socket.plume.dye)
+    == [:gold, :gold, :lime, :lime, :sky, :sky, :gold, :gold]
+}
+
 test "an edge shortens plumes in a pattern from the center" {
   ring = Ring(:pheasant, 7, 100, 100, [:gold])
   expect lengths(Ring { ..ring, edge: :staggered }) == [80, 100, 80, 100, 80, 100, 80]
