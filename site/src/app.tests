@@ -1,5 +1,7 @@
 import test_tabs { css, open_blank_tab }
 import ./helpers { enter, open_with, two_tone }
+import ./rules/catalog { Trimming }
+import ./rules/design { Design, Ring }
 import ./rules/examples
 import ./rules/samples { five_plumes }
 
@@ -33,6 +35,26 @@ test "on a phone, that warning also shows for a full fan that's too heavy" {
   expect not tab.is_visible(warning)
   enter(tab, "Weight limit", "1.5")
   expect tab.is_visible(warning)
+}
+
+test "the largest design, for the largest group, opens in every view" {
+  set_time_limit(120s)
+  rings = List.filled(6, Ring { ..Ring(:pheasant, 61, 130, 130, [:gold]), tip: :mirror })
+  tab = open_with(Design {
+    name: "Largest",
+    frame: :sunburst,
+    rings,
+    lean: 30,
+    trimmings: Trimming.all,
+  })
+
+  tab.set_frame_rate(2)
+  tab.store(:local, "workshop", `{"dancers": 5000, "spare_percent": 100, "bundle_size": 1}`)
+  for showing in Showing.all { tab.click(showing.label) }
+  expect tab.texts(css(".fact dd")) == ["5,000", "1,830,000", "1,830,000", "3,660,000"]
+
+  // That's 1,700 g of frame, 1,750 g of trimmings, 712.5 g of wire and 366 sockets of 27.6 g.
+  expect tab.texts(css(".gauge b"))[0] == "14.27 kg"
 }
 
 test "a damaged save, or an address that's wrong, still opens the page" {
