@@ -17,7 +17,7 @@ pub fn row_width(dancers: Int, width: Int, clearance: Int) -> Int {
 }
 
 pub fn formation(fan_width: Int, workshop: Workshop) -> Formation {
-  claim result.width >= fan_width
+  claim result.width == max(fan_width, 80)
 
   // That many dancers fit side by side, and one more wouldn't.
   claim fits(result.across, result.width, workshop)

@@ -93,7 +93,6 @@ fn lots(sockets: [Socket], workshop: Workshop) -> List<Lot> {
   }
 
   proof stocks_add_up(sockets, stocks)
-  prove all.sum(lot => lot.per_fan) == sockets.size
   proof lots_add_up(all, workshop)
   all
 }
@@ -171,6 +170,14 @@ pub spec fn dresses_the_group(order: Order, sockets: [Socket], workshop: Worksho
 
 pub fn order_for(sockets: [Socket], workshop: Workshop) -> Order {
   claim dresses_the_group(result, sockets, workshop)
+
+  // No line has a bundle too many.
+  claim every bath in result.baths {
+    every lot in bath.lots {
+      lot.per_fan == sockets.count(socket => stock_for(socket.plume) == lot.stock)
+        and not covers(lot.bundles - 1, lot.per_fan, workshop)
+    }
+  }
 
   // The totals are for the whole fan, and agree with the lines below them.
   claim result.for_group == sockets.size * workshop.dancers
