@@ -18,6 +18,15 @@ test "a design is ready at the limit for pull, but not a gram over it" {
   expect not Review(design, Workshop { ..calm, headwind: 1 }).is_ready
 }
 
+test "the wind on a ring that stands far back can put a leaning fan over the limit" {
+  // The ostrich ring stands 10 cm behind the first, so at 30° the 900 g of wind on it has 5 cm more
+  // lever. That's 130 g at the straps, without which the fan would pass.
+  rings =
+    List.filled(5, Ring(:goose, 41, 20, 20, [:white])) + [Ring(:ostrich, 25, 80, 80, [:white])]
+  review = Review(Design { ..full_fan(), rings, lean: 30 }, Workshop { pull_limit: 6200 })
+  expect review.problems is [:pulls_too_hard(_)]
+}
+
 test "a fan that's bald, too wide or can't be soldered isn't ready" {
   expect Review(five_plumes(), Workshop {}).problems == [:bald(4)]
   expect Review(full_fan(), Workshop { avenue_width: 199 }).problems == [:too_wide]
