@@ -50,6 +50,9 @@ table trimming_mass(trimming: Trimming) -> Mass {
 
 fn turn(socket: Socket) -> F64 { (F64(socket.angle) / 10.0).to_radians() }
 
+// How far a ring is behind the wearer's back, level with the hub.
+fn ring_plane(frame: Frame, ring: Int) -> F64 { frame_facts(frame).standoff + F64(ring) * 2.0 }
+
 fn masses(design: Design) -> List<Mass> {
   frame = frame_facts(design.frame)
   var all: List<Mass> = [Mass { grams: frame.grams, behind: frame.standoff }]
@@ -57,7 +60,7 @@ fn masses(design: Design) -> List<Mass> {
   for socket in layout.sockets(design) {
     (ring, length) = (F64(socket.ring), F64(socket.plume.length))
     root = frame.first_wire + ring * frame.spacing
-    plane = frame.standoff + ring * 2.0
+    plane = ring_plane(design.frame, socket.ring)
     slope = turn(socket).cos() * F64(design.lean).to_radians().sin()
 
     // A socket weighs 5 g, and carries an equal share of a wire that weighs 0.6 g a centimeter.
@@ -161,9 +164,12 @@ pub fn bald_widths(sockets: [Socket], distance: F64, allowed: Int) -> List<F64> 
 const square = 0.5
 const paper = 460
 
-// Lays the fan on squared paper, and gives the height above the hub of each square that it covers.
-fn covered_heights(sockets: [Socket]) -> List<F64> {
-  var is_covered = List.filled(4 * paper * paper, false), heights = List<F64>()
+// A square's height above the hub, and the ring that's in front there.
+data Patch { height: F64, ring: Int }
+
+// Lays the fan on squared paper, from its front ring back, and gives each square that it covers.
+fn covered_patches(sockets: [Socket]) -> List<Patch> {
+  var is_covered = List.filled(4 * paper * paper, false), patches = List<Patch>()
   for socket in sockets {
     (sine, cosine) = (turn(socket).sin(), turn(socket).cos())
     (left, right) = squares_beside(socket, sine)
@@ -177,13 +183,13 @@ fn covered_heights(sockets: [Socket]) -> List<F64> {
             and not is_covered[at]
             and aside < half_width(socket, x * sine + y * cosine) {
           is_covered[at] = true
-          heights.push(y)
+          patches.push(Patch { height: y, ring: socket.ring })
         }
       }
     }
   }
 
-  heights
+  patches
 }
 
 // The rows or columns within 10 cm of a quill, which is as far as any vane reaches.
@@ -201,17 +207,17 @@ pub fn wind(design: Design, kilometers_an_hour: Int) -> Wind {
   pascals = 0.8 * 1.2 * speed * speed / 2.0
   grams_a_square = pascals * (square / 100.0).powi(2) / 0.00981
   lean = F64(design.lean).to_radians()
-  standoff = frame_facts(design.frame).standoff
-  heights = covered_heights(layout.sockets(design))
+  patches = covered_patches(layout.sockets(design))
 
   // The wind pushes each square backward and downward, and both turn the harness about its belt.
-  moment = heights.sum(height => {
-    (above_belt, behind) = (35.0 + height * lean.cos(), standoff + height * lean.sin())
+  moment = patches.sum(patch => {
+    above_belt = 35.0 + patch.height * lean.cos()
+    behind = ring_plane(design.frame, patch.ring) + patch.height * lean.sin()
     grams_a_square * (lean.cos() * above_belt + lean.sin() * behind)
   })
 
   // Squares are counted whole, and the real code bends each vane round the hub. So the two can
   // differ by 1.5% and a hundred squares.
-  (pull, force) = (max(0.0, moment / 35.0), grams_a_square * F64(heights.size))
+  (pull, force) = (max(0.0, moment / 35.0), grams_a_square * F64(patches.size))
   Wind { pull, margin: 0.015 * max(pull, force) + 100.0 * grams_a_square }
 }
