@@ -166,16 +166,30 @@ fn ring_pull(design: Design, sockets: [Socket], wire: Int) -> Int {
 fn wind_part(design: Design, headwind: Headwind) -> Part {
   claim result.pull >= 0
 
-  sail = silhouette.sail(layout.sockets(design))
+  sockets = layout.sockets(design)
+  sail = silhouette.sail(sockets)
   lean = F64(design.lean).to_radians()
   meters_a_second = F64(headwind) / 3.6
   square_meters = sail.area / 10_000.0
   newtons = air_density / 2.0 * meters_a_second.powi(2) * drag_coefficient * square_meters
-  lever = sail.height + harness_height * lean.cos() + F64(design.frame.standoff) * lean.sin()
+  behind = sail_depth(design, sockets, sail.area)
+  lever = sail.height + harness_height * lean.cos() + behind * lean.sin()
 
   // Wind below the belt tips the fan forward. That can't be counted on, since the dancer may stop.
   pull = max(0, rounded_up(newtons / gravity * 1000.0 * lever / harness_height))
   Part { source: :wind, grams: 0, pull }
+}
+
+// How far behind the wearer's back the wind meets an upright fan, on average over its `area`. What
+// gets past the rings in front goes on to the next one.
+fn sail_depth(design: Design, sockets: [Socket], area: F64) -> F64 {
+  var depth = F64(design.frame.standoff)
+  for ring in 1..design.rings.size {
+    in_front = silhouette.sail(sockets.filter(socket => socket.ring < ring))
+    depth += ring_depth * (1.0 - in_front.area / area)
+  }
+
+  depth
 }
 
 // Rounding must never bring a design under a limit.

@@ -32,7 +32,7 @@ test "each of six rings has its own wire, plumes and tips, and hangs 2 cm furthe
 }
 
 test "the wind meets all four of Firebird's rings" {
-  expect backward_pull(examples.firebird, 10) == 2916
+  expect backward_pull(examples.firebird, 10) == 2925
   expect_the_models_load(examples.firebird, 10)
 }
 

@@ -79,12 +79,12 @@ test "a design with every fault has them all listed, on the screen and on both s
 }
 
 test "a change to the design, or to a limit in another tab, reaches the printed verdict" {
-  // Firebird pulls 2,916 g, and 377 g more without its collar.
+  // Firebird pulls 2,925 g, and 377 g more without its collar.
   tab = open_with(examples.firebird, "dye")
   other = open_tab("/?show=card")
-  enter(other, "Pull limit", "2.91")
-  expect tab.texts(css(".paper .verdict")) == ["Not ready It pulls back 0.01 kg too hard."]
   enter(other, "Pull limit", "2.92")
+  expect tab.texts(css(".paper .verdict")) == ["Not ready It pulls back 0.01 kg too hard."]
+  enter(other, "Pull limit", "2.93")
   expect tab.texts(css(".paper .verdict.ready")) == ["Ready to make"]
   tab.click("Frame & trim")
   tab.click("Jeweled collar")
