@@ -64,6 +64,19 @@ test "leaning puts a tip's weight furthest back" {
     == Part { source: :ring(0), grams: 120, pull: 63 }
 }
 
+test "a wire leans back with its whole arc, however few sockets it has" {
+  design = Design {
+    ..five_plumes(),
+    rings: List.filled(6, Ring(:goose, 3, 20, 20, [:white])),
+    lean: 30,
+  }
+
+  // All 152.3 g of the sixth ring is 20 cm back. A half circle balances at 2/π of its radius, so at
+  // 30° the 131.9 g wire is 22.3 cm further back. The center plume's 5 g socket is 35 cm further,
+  // and its 1.8 g vane 40 cm. That's 6,234 g cm, over 35 cm.
+  expect parts(design, 0)[6] == Part { source: :ring(5), grams: 153, pull: 179 }
+}
+
 test "the wind's pull grows with the square of its speed" {
   design = fan_of(Ring(:ostrich, 3, 80, 80, [:white]))
 
