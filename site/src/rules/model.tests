@@ -53,20 +53,31 @@ fn turn(socket: Socket) -> F64 { (F64(socket.angle) / 10.0).to_radians() }
 // How far a ring is behind the wearer's back, level with the hub.
 fn ring_plane(frame: Frame, ring: Int) -> F64 { frame_facts(frame).standoff + F64(ring) * 2.0 }
 
+// A wire weighs 0.6 g a centimeter. This cuts it into pieces of a tenth of a degree.
+fn wire_pieces(design: Design, ring: Int) -> List<Mass> {
+  frame = frame_facts(design.frame)
+  radius = frame.first_wire + F64(ring) * frame.spacing
+  List.filled_by((frame.degrees * 10.0).to_int_clamped(), piece => {
+    degrees = (F64(piece) + 0.5) / 10.0 - frame.degrees / 2.0
+    slope = degrees.to_radians().cos() * F64(design.lean).to_radians().sin()
+    Mass { grams: 0.6 * radius * 0.1.to_radians(), behind: ring_plane(design.frame, ring) + slope * radius }
+  })
+}
+
 fn masses(design: Design) -> List<Mass> {
   frame = frame_facts(design.frame)
   var all: List<Mass> = [Mass { grams: frame.grams, behind: frame.standoff }]
   for trimming in Set.of(design.trimmings) { all.push(trimming_mass(trimming)) }
+  for ring in 0..design.rings.size { all.append(wire_pieces(design, ring)) }
   for socket in layout.sockets(design) {
     (ring, length) = (F64(socket.ring), F64(socket.plume.length))
     root = frame.first_wire + ring * frame.spacing
     plane = ring_plane(design.frame, socket.ring)
     slope = turn(socket).cos() * F64(design.lean).to_radians().sin()
 
-    // A socket weighs 5 g, and carries an equal share of a wire that weighs 0.6 g a centimeter.
-    wire = 0.6 * root * frame.degrees.to_radians() / F64(design.rings[socket.ring].sockets)
+    // A socket weighs 5 g.
     vane = length * feather_facts(socket.plume.feather).grams_per_cm
-    all.push(Mass { grams: 5.0 + wire, behind: plane + slope * root })
+    all.push(Mass { grams: 5.0, behind: plane + slope * root })
     all.push(Mass { grams: vane, behind: plane + slope * (root + length / 2.0) })
     all.push(Mass { grams: tip_grams(socket.plume.tip), behind: plane + slope * (root + length) })
   }
