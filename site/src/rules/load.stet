@@ -133,7 +133,7 @@ fn ring_part(design: Design, index: Int) -> Part {
   Part {
     source: :ring(index),
     grams: (wire + plumes).ceil_div(1000),
-    pull: ring_pull(design, sockets, wire),
+    pull: ring_pull(design, index, sockets, wire),
   }
 }
 
@@ -146,16 +146,22 @@ fn wire_milligrams(frame: Frame, ring: Int) -> Int {
 
 fn vane_milligrams(plume: Plume) -> Int { plume.length * plume.feather.milligrams_per_cm }
 
-// Each socket carries an equal share of the wire, which weighs `wire` milligrams.
-fn ring_pull(design: Design, sockets: [Socket], wire: Int) -> Int {
-  mount = F64(socket_milligrams) + F64(wire) / F64(sockets.size)
-  var moment = 0.0
+// An arc balances on its center line, and the longer it is, the nearer that is to the hub.
+fn wire_center(design: Design, ring: Int) -> Position {
+  half = F64(design.frame.degrees).to_radians() / 2.0
+  position(design, ring, 0.0, F64(layout.wire_radius(design.frame, ring)) * half.sin() / half)
+}
+
+// The ring's wire weighs `wire` milligrams.
+fn ring_pull(design: Design, ring: Int, sockets: [Socket], wire: Int) -> Int {
+  mount = F64(socket_milligrams)
+  var moment = F64(wire) * wire_center(design, ring).behind
   for socket in sockets {
     plume = socket.plume
     vane = F64(vane_milligrams(plume))
     for (mass, along) in [(mount, 0.0), (vane, 0.5), (F64(plume.tip.milligrams), 1.0)] {
       radius = F64(socket.radius) + F64(plume.length) * along
-      moment += mass * position(design, socket.ring, socket.radians(), radius).behind
+      moment += mass * position(design, ring, socket.radians(), radius).behind
     }
   }
 

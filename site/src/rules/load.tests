@@ -32,7 +32,7 @@ test "each of six rings has its own wire, plumes and tips, and hangs 2 cm furthe
 }
 
 test "the wind meets all four of Firebird's rings" {
-  expect backward_pull(examples.firebird, 10) == 2925
+  expect backward_pull(examples.firebird, 10) == 2927
   expect_the_models_load(examples.firebird, 10)
 }
 
@@ -58,10 +58,11 @@ fn expect_the_models_load(design: Design, headwind: Headwind) {
 test "leaning puts a tip's weight furthest back" {
   ring = Ring { ..Ring(:ostrich, 3, 80, 80, [:white]), tip: :mirror }
 
-  // All 119.3 g is 10 cm back. At 30°, the center plume's 17.57 g mount is 10 cm further back, its
-  // 15.2 g vane 30 cm and its 7 g mirror 50 cm. That's 2,174.7 g cm, over 35 cm.
+  // All 119.3 g is 10 cm back. At 30°, the 37.7 g wire is 6.37 cm further back, the center plume's
+  // 5 g socket 10 cm, its 15.2 g vane 30 cm and its 7 g mirror 50 cm. That's 2,289 g cm, over 35
+  // cm.
   expect parts(Design { ..fan_of(ring), lean: 30 }, 0)[1]
-    == Part { source: :ring(0), grams: 120, pull: 63 }
+    == Part { source: :ring(0), grams: 120, pull: 66 }
 }
 
 test "a wire leans back with its whole arc, however few sockets it has" {

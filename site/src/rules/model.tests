@@ -60,7 +60,10 @@ fn wire_pieces(design: Design, ring: Int) -> List<Mass> {
   List.filled_by((frame.degrees * 10.0).to_int_clamped(), piece => {
     degrees = (F64(piece) + 0.5) / 10.0 - frame.degrees / 2.0
     slope = degrees.to_radians().cos() * F64(design.lean).to_radians().sin()
-    Mass { grams: 0.6 * radius * 0.1.to_radians(), behind: ring_plane(design.frame, ring) + slope * radius }
+    Mass {
+      grams: 0.6 * radius * 0.1.to_radians(),
+      behind: ring_plane(design.frame, ring) + slope * radius,
+    }
   })
 }
 

@@ -79,7 +79,7 @@ test "a design with every fault has them all listed, on the screen and on both s
 }
 
 test "a change to the design, or to a limit in another tab, reaches the printed verdict" {
-  // Firebird pulls 2,925 g, and 377 g more without its collar.
+  // Firebird pulls 2,927 g, and 377 g more without its collar.
   tab = open_with(examples.firebird, "dye")
   other = open_tab("/?show=card")
   enter(other, "Pull limit", "2.92")
