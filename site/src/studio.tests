@@ -1,5 +1,6 @@
 import test_tabs { BrowserTab, css, open_tab }
 import ./helpers { open_with }
+import ./rules/examples
 import ./rules/samples { five_plumes }
 
 with test_tabs
@@ -59,4 +60,21 @@ test "two tabs edit one design, and neither undoes the other's work" {
   first.type("Lean back", "9")
   first.click("Undo")
   expect first.value("Lean back") == "5" and second.value("Design name") == "Toucan"
+}
+
+test "a design isn't ready just because the workshop's limits can't be read" {
+  tab = open_with(examples.firebird, "dye")
+  tab.store(:local, "workshop", `{"dancers": 300, "weight_limit": 2000, "headwind": 41}`)
+  tab.reload()
+  expect tab.texts(css(".verdict strong")) == ["Not ready", "Not ready"]
+}
+
+test "a design that can't be read isn't replaced in silence" {
+  tab = open_with(five_plumes())
+  expect tab.count(css(".lost")) == 0
+  tab.store(:local, "design", `{"name": "Sample", "frame": "half_`)
+  tab.reload()
+  expect tab.texts(css(".lost")) == [
+    "Your saved design couldn't be read, so this is an example. If you saved a copy, open that file.",
+  ]
 }
