@@ -1,5 +1,8 @@
+import json
 import test_tabs { BrowserTab, css, open_tab }
-import ./helpers { open_with }
+import ./helpers { enter, open_with, two_tone }
+import ./rules/settings { Setting }
+import ./rules/workshop { Workshop }
 import ./rules/examples
 import ./rules/samples { five_plumes }
 
@@ -65,6 +68,28 @@ test "two tabs edit one design, and neither undoes the other's work" {
 test "a design isn't ready just because the workshop's limits can't be read" {
   tab = open_with(examples.firebird, "dye")
   tab.store(:local, "workshop", `{"dancers": 300, "weight_limit": 2000, "headwind": 41}`)
+  tab.reload()
+  expect tab.texts(css(".verdict strong")) == ["Not ready", "Not ready"]
+}
+
+test "no damage to the saved workshop makes an overweight design ready, even after another save" (
+  seed: u32,
+  setting: Setting,
+) {
+  set_time_limit(120s)
+  saved = json.encode(Workshop { weight_limit: 1000, pull_limit: 500 })
+  cut = Int(seed) % saved.size
+  tab = open_with(two_tone(), "dye")
+  tab.store(
+    :local,
+    "workshop",
+    each(saved[..cut], saved[cut..], saved.replace(":{cut % 9}", ":-1")),
+  )
+  tab.reload()
+  expect tab.texts(css(".verdict strong")) == ["Not ready", "Not ready"]
+
+  // The design is beyond both limits, so no one setting can let it through.
+  enter(tab, setting.label, "7")
   tab.reload()
   expect tab.texts(css(".verdict strong")) == ["Not ready", "Not ready"]
 }
