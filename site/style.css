@@ -29,6 +29,7 @@
 }
 
 .app { display: flex; flex-direction: column; height: 100dvh; background: var(--night); }
+.lost { max-width: none; margin: 0.5rem 1rem; }
 
 .workbench {
   display: grid;

@@ -11,7 +11,14 @@ live saved_design = storage.slot("design", examples.firebird, on.outside_change:
 live saved_workshop = storage.slot("workshop", Workshop {})
 
 pub live design: Design = @saved_design.value
-pub live workshop: Workshop = @saved_workshop.value
+pub live is_design_lost = @saved_design.is_unreadable
+
+pub live workshop: Workshop = if @saved_workshop.is_unreadable {
+  Workshop { is_stand_in: true }
+} else {
+  @saved_workshop.value
+}
+
 pub live review = Review(@design, @workshop)
 
 // The verdict and the order are always for the design and the workshop that the editors show.

@@ -72,18 +72,16 @@ test "a design isn't ready just because the workshop's limits can't be read" {
   expect tab.texts(css(".verdict strong")) == ["Not ready", "Not ready"]
 }
 
-test "no damage to the saved workshop makes an overweight design ready, even after another save" (
-  seed: u32,
-  setting: Setting,
-) {
+test "no damage to the saved workshop makes an overweight design ready, even after another save" {
   set_time_limit(120s)
   saved = json.encode(Workshop { weight_limit: 1000, pull_limit: 500 })
-  cut = Int(seed) % saved.size
+  setting = Setting.all[each(0..Setting.all.size)]
+  cut = saved.size * Int(setting) / Setting.all.size
   tab = open_with(two_tone(), "dye")
   tab.store(
     :local,
     "workshop",
-    each(saved[..cut], saved[cut..], saved.replace(":{cut % 9}", ":-1")),
+    each(saved[..cut], saved[cut..], saved.replace(":{Int(setting)}", ":-1")),
   )
   tab.reload()
   expect tab.texts(css(".verdict strong")) == ["Not ready", "Not ready"]

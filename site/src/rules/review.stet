@@ -12,6 +12,7 @@ import ./workshop { Workshop }
 pub const hub_height = 138.0
 
 pub type Problem =
+  | unknown_limits
   | too_heavy(grams_over: Int)
   | pulls_too_hard(grams_over: Int)
   | bald(gaps: Int)
@@ -35,7 +36,7 @@ pub type Review {
 }
   // A design beyond the workshop's limit for weight or backward pull is never ready.
   claim if @is_ready {
-    @weight <= @workshop.weight_limit and @pull <= @workshop.pull_limit
+    not @workshop.is_stand_in and @weight <= @workshop.weight_limit and @pull <= @workshop.pull_limit
   }
   // Whatever the estimates say, nobody carries more than the limit in the catalog's materials, and
   // a ready design doesn't rely on the wind to ease its pull.
@@ -56,7 +57,8 @@ pub type Review {
   claim @is_ready == @problems.is_empty()
   // Each of these faults holds a design back, and nothing else does.
   claim @is_ready
-    == not (@weight > @workshop.weight_limit
+    == not (@workshop.is_stand_in
+      or @weight > @workshop.weight_limit
       or @pull > @workshop.pull_limit
       or @gaps.size > 0
       or @formation.width > @workshop.avenue_width
@@ -78,6 +80,7 @@ pub fn Review.new(design: Design, workshop: Workshop) -> Review {
   formation = avenue.formation(extent.width(), workshop)
 
   var problems = List<Problem>()
+  if workshop.is_stand_in { problems.push(:unknown_limits) }
   if weight > workshop.weight_limit { problems.push(:too_heavy(weight - workshop.weight_limit)) }
   if pull > workshop.pull_limit { problems.push(:pulls_too_hard(pull - workshop.pull_limit)) }
   if not bald.is_empty() { problems.push(:bald(bald.size)) }

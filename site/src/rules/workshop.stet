@@ -21,6 +21,8 @@ pub data Workshop {
   avenue_width: AvenueWidth = 1300,
   clearance: Clearance = 30,
   widest_gap: GapWidth = 4,
+  // Whether these numbers replaced saved ones that couldn't be read, and nobody has checked them.
+  is_stand_in: Bool = false,
 }
 
 pub Workshop is Json

@@ -1,8 +1,17 @@
 // The size of the group, and the limits that every design is held to.
 import ../rules/settings { Setting }
+import ../rules/workshop { Workshop }
 import ../studio
 
 pub view WorkshopForm() {
+  if studio.workshop.is_stand_in {
+    <div class="group">
+      <p class="refusal">"Your saved numbers couldn't be read, so check each of these."</p>
+      <button on.click={studio.set_workshop(Workshop { ..studio.workshop, is_stand_in: false })}>
+        "These numbers are right"
+      </button>
+    </div>
+  }
   <Group title="The group" settings={[:dancers, :spares, :bundle_size]}>
     "Spares are added to each color and size separately."
   </Group>

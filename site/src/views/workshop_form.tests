@@ -31,3 +31,14 @@ test "a mistake is explained, and the last good value stays in use" {
   enter(tab, "Dancers", "80")
   expect tab.count(css(".refusal")) == 0 and tab.value("Dancers") == "80"
 }
+
+test "numbers that stand in for unreadable ones hold a design back until they're confirmed" {
+  tab = open_with(fan_of(Ring(:ostrich, 21, 80, 80, [:white])))
+  tab.store(:local, "workshop", "not a workshop")
+  enter(tab, "Dancers", "300")
+  expect tab.texts(css(".verdict li"))
+    == ["The saved limits couldn't be read. Check the numbers under Workshop."]
+  tab.click("These numbers are right")
+  tab.reload()
+  expect tab.is_visible("Ready to make") and tab.is_visible("Plumes for 300 dancers")
+}
