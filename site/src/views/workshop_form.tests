@@ -1,6 +1,7 @@
 import test_tabs { css }
 import ../helpers { enter, open_with }
 import ../rules/design { Ring }
+import ../rules/examples
 import ../rules/samples { fan_of, five_plumes }
 
 with test_tabs
@@ -41,4 +42,13 @@ test "numbers that stand in for unreadable ones hold a design back until they're
   tab.click("These numbers are right")
   tab.reload()
   expect tab.is_visible("Ready to make") and tab.is_visible("Plumes for 300 dancers")
+}
+
+test "a limit that's typed is in force without Enter, as it must be for Ctrl+P or a reload" {
+  tab = open_with(examples.firebird, "dye")
+  tab.click("Workshop")
+  tab.type("Weight limit", "2")
+  expect tab.texts(css(".paper .verdict strong")) == ["Not ready"]
+  tab.reload()
+  expect tab.texts(css(".paper .verdict strong")) == ["Not ready"]
 }
