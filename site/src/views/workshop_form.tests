@@ -3,6 +3,7 @@ import ../helpers { enter, open_with }
 import ../rules/design { Ring }
 import ../rules/examples
 import ../rules/samples { fan_of, five_plumes }
+import ../rules/settings { Setting }
 
 with test_tabs
 
@@ -51,4 +52,21 @@ test "a limit that's typed is in force without Enter, as it must be for Ctrl+P o
   expect tab.texts(css(".paper .verdict strong")) == ["Not ready"]
   tab.reload()
   expect tab.texts(css(".paper .verdict strong")) == ["Not ready"]
+}
+
+test "whatever is in a field is either saved, or refused with the earlier number kept" {
+  set_time_limit(120s)
+  setting = Setting.all[each(0..Setting.all.size)]
+  tab = open_with(five_plumes())
+  tab.click("Workshop")
+
+  // Each mistake passes through a number that's allowed, on its way into the field.
+  for (typed, kept) in [("7", "7"), ("20001", "7"), ("12", "12"), ("3x", "12")] {
+    tab.type(setting.label, typed)
+    expect tab.value(setting.label) == typed
+    expect tab.count(css(".refusal")) == if typed == kept { 0 } else { 1 }
+    tab.reload()
+    tab.click("Workshop")
+    expect tab.value(setting.label) == kept
+  }
 }
