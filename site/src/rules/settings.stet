@@ -49,6 +49,8 @@ pub fn Setting.applied(self, text: Str, take workshop: Workshop) -> Workshop? {
   workshop
 }
 
+pub fn Setting.allows(self, text: Str) -> Bool { @applied(text, Workshop {}) is not none }
+
 fn limit_in(text: Str) -> LimitGrams? {
   LimitGrams.of(try (try hundredths_in(text)).checked_mul(10))
 }

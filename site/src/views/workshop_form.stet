@@ -34,18 +34,33 @@ view Group(title: Str, settings: [Setting], children: view()) {
 }
 
 view Field(setting: Setting) {
-  // A refused entry stays in the field, so that it can be corrected.
-  var refused: Text? = none
+  // What's typed stays as it's written until the field is left, or if it's refused, until it's
+  // corrected.
+  var typed: Text? = none
+
+  // The number that was in use before this typing changed it.
+  var earlier: Text? = none
   live in_use = setting.text_in(studio.workshop)
+  live is_refused = @typed is some(typed) and not setting.allows(typed)
 
+  fn put_in_use(text: Str) {
+    if setting.applied(text, studio.workshop) is some(changed) { studio.set_workshop(changed) }
+  }
+
+  // Each key takes effect, since a sheet can be printed without leaving the field.
   fn enter(text: Str) {
-    changed = setting.applied(text, studio.workshop) else {
-      @refused = text
-      return
+    @typed = text
+    if not @is_refused {
+      if @earlier is none { @earlier = @in_use }
+      put_in_use(text)
+    } else if @earlier.take() is some(earlier) {
+      put_in_use(earlier)
     }
+  }
 
-    @refused = none
-    studio.set_workshop(changed)
+  fn finish() {
+    @earlier = none
+    if not @is_refused { @typed = none }
   }
 
   <label class="setting">
@@ -54,14 +69,16 @@ view Field(setting: Setting) {
       <input
         inputmode="decimal"
         aria-label={setting.label}
-        aria-invalid={@refused is not none}
-        value={@refused else @in_use}
-        on.change={enter(value)}
+        aria-invalid={@is_refused}
+        value={@typed else @in_use}
+        on.input={enter(value)}
+        on.change={finish()}
+        on.blur={finish()}
       />
       <span class="muted">{setting.unit}</span>
     </span>
   </label>
-  if @refused is not none {
+  if @is_refused {
     <p class="refusal" role="alert">"Enter {setting.allowed}. It's still {@in_use}."</p>
   }
 }
