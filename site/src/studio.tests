@@ -65,6 +65,32 @@ test "two tabs edit one design, and neither undoes the other's work" {
   expect first.value("Lean back") == "5" and second.value("Design name") == "Toucan"
 }
 
+test "a tab that missed another's save doesn't put the old limit back" {
+  tab = open_with(examples.firebird)
+  tab.store(:local, "workshop", `{"weight_limit": 2000}`, is_heard: false)
+  enter(tab, "Dancers", "90")
+  tab.reload()
+  expect tab.is_visible("limit 2.00 kg") and tab.is_visible("Plumes for 90 dancers")
+}
+
+test "a tab that missed another's save doesn't put the old design back" {
+  tab = open_frame_editor()
+  for step in ["Crest", "Shell", "Undo"] { tab.click(step) }
+  tab.store(:local, "design", json.encode(examples.firebird), is_heard: false)
+  tab.click(each("Sunburst", "Undo", "Redo"))
+  tab.reload()
+  expect tab.value("Design name") == "Firebird"
+}
+
+test "changes add up even while the browser can't save them" {
+  tab = open_frame_editor()
+  tab.set_storage_full(true)
+  for step in ["Gold medallion", "Crest", "Shell", "Undo"] { tab.click(step) }
+  enter(tab, "Weight limit", "2")
+  enter(tab, "Dancers", "90")
+  expect weight(tab) == "1.42 kg" and tab.is_visible("limit 2.00 kg")
+}
+
 test "a design isn't ready just because the workshop's limits can't be read" {
   tab = open_with(examples.firebird, "dye")
   tab.store(:local, "workshop", `{"dancers": 300, "weight_limit": 2000, "headwind": 41}`)
