@@ -30,7 +30,13 @@ var is_adjusting = false
 pub live can_undo = @history.can_undo()
 pub live can_redo = @history.can_redo()
 
-pub fn set_workshop(changed: Workshop) { @saved_workshop.set(changed) }
+pub fn change_workshop(make_change: fn(edit Workshop)) {
+  // A tab that was frozen hasn't heard what the others saved.
+  @saved_workshop.read_again()
+  var changed = copy @workshop
+  make_change(edit changed)
+  @saved_workshop.set(changed)
+}
 
 // Changes the design, as one step for Undo.
 pub fn change(make_change: fn(edit Design)) {
@@ -42,6 +48,10 @@ pub fn change(make_change: fn(edit Design)) {
 // Changes the design as part of a drag or a burst of typing, all of which is one step for Undo.
 pub fn adjust(make_change: fn(edit Design)) {
   var changed = copy @design
+
+  // If another tab's design turns up, this change wasn't meant for it.
+  @saved_design.read_again()
+  if changed != @design { return }
   make_change(edit changed)
   if changed == @design { return }
   if not @is_adjusting { @history.record(@design) }
@@ -53,12 +63,14 @@ pub fn finish_adjusting() { @is_adjusting = false }
 
 pub fn undo_change() {
   finish_adjusting()
+  @saved_design.read_again()
   var restored = copy @design
   if @history.undo(edit restored) { @saved_design.set(restored) }
 }
 
 pub fn redo_change() {
   finish_adjusting()
+  @saved_design.read_again()
   var restored = copy @design
   if @history.redo(edit restored) { @saved_design.set(restored) }
 }

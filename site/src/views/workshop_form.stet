@@ -1,13 +1,12 @@
 // The size of the group, and the limits that every design is held to.
 import ../rules/settings { Setting }
-import ../rules/workshop { Workshop }
 import ../studio
 
 pub view WorkshopForm() {
   if studio.workshop.is_stand_in {
     <div class="group">
       <p class="refusal">"Your saved numbers couldn't be read, so check each of these."</p>
-      <button on.click={studio.set_workshop(Workshop { ..studio.workshop, is_stand_in: false })}>
+      <button on.click={studio.change_workshop(it => it.is_stand_in = false)}>
         "These numbers are right"
       </button>
     </div>
@@ -44,7 +43,7 @@ view Field(setting: Setting) {
   live is_refused = @typed is some(typed) and not setting.allows(typed)
 
   fn put_in_use(text: Str) {
-    if setting.applied(text, studio.workshop) is some(changed) { studio.set_workshop(changed) }
+    studio.change_workshop(it => if setting.applied(text, it) is some(changed) { it = changed })
   }
 
   // Each key takes effect, since a sheet can be printed without leaving the field.
