@@ -1,6 +1,7 @@
 import json
 import test_tabs { BrowserTab, css }
 import ../helpers { drawn_colors, enter, open_with }
+import ../rules/design { Design }
 import ../rules/examples
 import ../rules/samples { five_plumes }
 
@@ -63,4 +64,16 @@ test "a file that isn't a possible design is refused" {
     ),
   )
   expect tab.is_visible("That file isn't a backpiece design.") and tab.is_disabled("Undo")
+}
+
+test "a design that an example replaced can be opened again after a reload" {
+  tab = open_with(five_plumes())
+  tab.click("Examples")
+  tab.click("Amazon")
+  tab.reload()
+  expect is_kept(tab, five_plumes())
+}
+
+fn is_kept(tab: BrowserTab, design: Design) -> Bool {
+  tab.stored_keys(:local).any(key => tab.stored(:local, key)?.contains(json.encode(design)) == true)
 }
