@@ -1,4 +1,5 @@
 import json
+import random
 import test_tabs { BrowserTab, css }
 import ../helpers { drawn_colors, enter, open_with }
 import ../rules/design { Design }
@@ -72,6 +73,30 @@ test "a design that an example replaced can be opened again after a reload" {
   tab.click("Amazon")
   tab.reload()
   expect is_kept(tab, five_plumes())
+}
+
+test "no run of opening, undoing and reloading loses a design that was on the page" {
+  set_time_limit(120s)
+  var lot = random.new(u32(each(0..4)))
+  var shown: List<Design> = [five_plumes()]
+  tab = open_with(five_plumes())
+  for step in 0..8 {
+    design = Design { ..five_plumes(), lean: 1 + step }
+    choose_file(tab, json.encode(design))
+    match lot.below(3) {
+      // A file whose opening is undone is still on the disk.
+      0 => {
+        tab.click("Undo")
+        continue
+      }
+      1 => tab.reload()
+      else => {}
+    }
+
+    shown.push(design)
+  }
+
+  for design in shown { expect is_kept(tab, design) }
 }
 
 fn is_kept(tab: BrowserTab, design: Design) -> Bool {
