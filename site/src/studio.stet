@@ -4,13 +4,16 @@ import extra/undo
 import ./rules/design { Design }
 import ./rules/examples
 import ./rules/review { Review }
+import ./rules/shelf
 import ./rules/workshop { Workshop }
 
 // Undoing after another tab has changed the design would erase that tab's work.
 live saved_design = storage.slot("design", examples.firebird, on.outside_change: forget_history())
 live saved_workshop = storage.slot("workshop", Workshop {})
+live saved_shelf = storage.slot("shelf", List<Design>())
 
 pub live design: Design = @saved_design.value
+pub live earlier_designs: List<Design> = @saved_shelf.value
 pub live is_design_lost = @saved_design.is_unreadable
 
 pub live workshop: Workshop = if @saved_workshop.is_unreadable {
@@ -36,6 +39,14 @@ pub fn change_workshop(make_change: fn(edit Workshop)) {
   var changed = copy @workshop
   make_change(edit changed)
   @saved_workshop.set(changed)
+}
+
+// Undo doesn't outlast a reload, so the design that this replaces goes on the shelf.
+pub fn open(opened: Design) {
+  @saved_design.read_again()
+  replaced = @design
+  @saved_shelf.change(it => shelf.put_aside(edit it, replaced))
+  change(it => it = opened)
 }
 
 // Changes the design, as one step for Undo.

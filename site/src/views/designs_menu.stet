@@ -1,4 +1,4 @@
-// Opens examples, and saves and opens designs as files.
+// Opens examples and earlier designs, and saves and opens designs as files.
 import browser
 import icons { Icon }
 import json
@@ -15,12 +15,14 @@ pub view DesignsMenu() {
     view label() {
       <Icon name={icons.sparkles}/><span class="wide-only">"Examples"</span>
     }
-    for example in examples.all key example.name {
-      <menus.MenuItem on.click={open(example)}>
-        <Thumbnail design={example}/>{example.name}
-      </menus.MenuItem>
-    }
+    <Choices designs={examples.all}/>
   </menus.Menu>
+  if not studio.earlier_designs.is_empty() {
+    <menus.Menu class="ghost icon" aria-label="Earlier designs" data-tip="Earlier designs">
+      view label() { <Icon name={icons.archive}/> }
+      <Choices designs={studio.earlier_designs}/>
+    </menus.Menu>
+  }
   <uploads.FileButton
     class="ghost"
     aria-label="Open a file"
@@ -35,10 +37,18 @@ pub view DesignsMenu() {
   </button>
 }
 
+view Choices(designs: [Design]) {
+  for index, design in designs key index {
+    <menus.MenuItem on.click={open(design)}>
+      <Thumbnail design={design}/>{design.title()}
+    </menus.MenuItem>
+  }
+}
+
 fn open(design: Design) {
   if design == studio.design { return }
   toasts.show("Opened {design.title()}. Undo brings back {studio.design.title()}.")
-  studio.change(it => it = design)
+  studio.open(design)
 }
 
 action open_file(file: File) {

@@ -1,6 +1,6 @@
 import json
 import random
-import test_tabs { BrowserTab, css }
+import test_tabs { BrowserTab, css, role }
 import ../helpers { drawn_colors, enter, open_with }
 import ../rules/design { Design }
 import ../rules/examples
@@ -69,10 +69,17 @@ test "a file that isn't a possible design is refused" {
 
 test "a design that an example replaced can be opened again after a reload" {
   tab = open_with(five_plumes())
-  tab.click("Examples")
-  tab.click("Amazon")
+  for example in ["Amazon", "Flamingo"] {
+    tab.click("Examples")
+    tab.click(example)
+  }
+
   tab.reload()
   expect is_kept(tab, five_plumes())
+  tab.click("Earlier designs")
+  expect tab.texts(role(:menuitem)) == ["Sample"]
+  tab.click("Sample")
+  expect tab.count(css(".plan .plume")) == 5
 }
 
 test "no run of opening, undoing and reloading loses a design that was on the page" {
