@@ -82,6 +82,17 @@ test "a tab that missed another's save doesn't put the old design back" {
   expect tab.value("Design name") == "Firebird"
 }
 
+test "the latest work outlasts a browser that's killed" {
+  tab = open_tab("/?show=silhouette")
+  tab.type("Design name", "Toucan")
+  enter(tab, "Weight limit", "2")
+
+  // A crash takes the last minute of saves from this area.
+  for key in tab.stored_keys(:local) { tab.store(:local, key, none, is_heard: false) }
+  tab.reload()
+  expect tab.value("Design name") == "Toucan" and tab.is_visible("limit 2.00 kg")
+}
+
 test "changes add up even while the browser can't save them" {
   tab = open_frame_editor()
   tab.set_storage_full(true)
