@@ -28,7 +28,9 @@ view Page(edit show: Showing = :dancer) at "/" {
   <div class="app dark" on.keydown={press(event)}>
     <TopBar/>
     if studio.is_design_lost {
-      <p class="lost alert warning" role="alert">"Your saved design couldn't be read, so this is an example. If you saved a copy, open that file."</p>
+      <p class="lost alert warning" role="alert">
+        "Your saved design couldn't be read, so this is an example. If you saved a copy, open that file."
+      </p>
     }
     <main class="workbench">
       <Editor/>

@@ -49,7 +49,7 @@ test "the largest design, for the largest group, opens in every view" {
   })
 
   tab.set_frame_rate(2)
-  tab.store(:local, "workshop", `{"dancers": 5000, "spare_percent": 100, "bundle_size": 1}`)
+  tab.store(:unsent, "workshop", `{"dancers": 5000, "spare_percent": 100, "bundle_size": 1}`)
   for showing in Showing.all { tab.click(showing.label) }
   expect tab.texts(css(".fact dd")) == ["5,000", "1,830,000", "1,830,000", "3,660,000"]
 

@@ -1,14 +1,13 @@
 import json
-import test_tabs { BrowserTab, css, open_blank_tab }
+import test_tabs { BrowserTab, css, open_tab }
 import ./rules/catalog { Dye }
 import ./rules/design { Design, Ring }
 import ./rules/samples { fan_of }
 
 // Opens the page as someone would find it who had left this design in it.
 pub fn open_with(design: Design, showing: Str = "silhouette") -> BrowserTab {
-  tab = open_blank_tab()
-  tab.store(:local, "design", json.encode(design))
-  tab.visit("/?show={showing}")
+  tab = open_tab("/?show={showing}")
+  tab.store(:unsent, "design", json.encode(design))
   tab
 }
 

@@ -7,21 +7,33 @@ import ./rules/review { Review }
 import ./rules/shelf
 import ./rules/workshop { Workshop }
 
-// Undoing after another tab has changed the design would erase that tab's work.
-live saved_design = storage.slot("design", examples.firebird, on.outside_change: forget_history())
-live saved_workshop = storage.slot("workshop", Workshop {})
-live saved_shelf = storage.slot("shelf", List<Design>())
+// Earlier versions of the page saved here. These are only read, until there's a newer save.
+live old_design = storage.slot("design", examples.firebird)
+live old_workshop = storage.slot("workshop", Workshop {})
 
-pub live design: Design = @saved_design.value
-pub live earlier_designs: List<Design> = @saved_shelf.value
-pub live is_design_lost = @saved_design.is_unreadable
+// This area outlasts a browser that's killed. Undoing after another tab has changed the design
+// would erase that tab's work.
+live saved_design =
+  storage.slot("design", @old_design.value, area: :unsent, on.outside_change: forget_history())
 
-pub live workshop: Workshop = if @saved_workshop.is_unreadable {
+live saved_workshop = storage.slot("workshop", @old_workshop.value, area: :unsent)
+live saved_shelf = storage.slot("shelf", List<Design>(), area: :unsent)
+
+pub live is_design_lost =
+  @saved_design.found is none and (@saved_design.is_unreadable or @old_design.is_unreadable)
+
+live is_workshop_lost =
+  @saved_workshop.found is none and (@saved_workshop.is_unreadable or @old_workshop.is_unreadable)
+
+pub live design: Design = if @is_design_lost { examples.firebird } else { @saved_design.value }
+
+pub live workshop: Workshop = if @is_workshop_lost {
   Workshop { is_stand_in: true }
 } else {
   @saved_workshop.value
 }
 
+pub live earlier_designs: List<Design> = @saved_shelf.value
 pub live review = Review(@design, @workshop)
 
 // The verdict and the order are always for the design and the workshop that the editors show.

@@ -1,5 +1,5 @@
 import json
-import test_tabs { BrowserTab, css, open_tab }
+import test_tabs { BrowserTab, css, open_blank_tab, open_tab }
 import ./helpers { enter, open_with, two_tone }
 import ./rules/settings { Setting }
 import ./rules/workshop { Workshop }
@@ -67,7 +67,7 @@ test "two tabs edit one design, and neither undoes the other's work" {
 
 test "a tab that missed another's save doesn't put the old limit back" {
   tab = open_with(examples.firebird)
-  tab.store(:local, "workshop", `{"weight_limit": 2000}`, is_heard: false)
+  tab.store(:unsent, "workshop", `{"weight_limit": 2000}`, is_heard: false)
   enter(tab, "Dancers", "90")
   tab.reload()
   expect tab.is_visible("limit 2.00 kg") and tab.is_visible("Plumes for 90 dancers")
@@ -76,7 +76,7 @@ test "a tab that missed another's save doesn't put the old limit back" {
 test "a tab that missed another's save doesn't put the old design back" {
   tab = open_frame_editor()
   for step in ["Crest", "Shell", "Undo"] { tab.click(step) }
-  tab.store(:local, "design", json.encode(examples.firebird), is_heard: false)
+  tab.store(:unsent, "design", json.encode(examples.firebird), is_heard: false)
   tab.click(each("Sunburst", "Undo", "Redo"))
   tab.reload()
   expect tab.value("Design name") == "Firebird"
@@ -93,6 +93,32 @@ test "the latest work outlasts a browser that's killed" {
   expect tab.value("Design name") == "Toucan" and tab.is_visible("limit 2.00 kg")
 }
 
+fn open_after_upgrade(design_text: Str, workshop_text: Str) -> BrowserTab {
+  tab = open_blank_tab()
+  tab.store(:local, "design", design_text)
+  tab.store(:local, "workshop", workshop_text)
+  tab.visit("/?show=silhouette")
+  tab
+}
+
+test "what an earlier version saved is carried on" {
+  tab = open_after_upgrade(json.encode(five_plumes()), `{"weight_limit": 2000}`)
+  tab.type("Design name", "Toucan")
+  enter(tab, "Dancers", "90")
+  tab.reload()
+  expect tab.value("Design name") == "Toucan" and weight(tab) == "1.31 kg"
+  expect tab.is_visible("limit 2.00 kg") and tab.is_visible("Plumes for 90 dancers")
+}
+
+test "an earlier version's saves that can't be read are reported until they're replaced" {
+  tab = open_after_upgrade("not a design", "not a workshop")
+  expect tab.count(css(".lost")) == 1 and tab.is_visible("Not ready")
+  tab.type("Design name", "Toucan")
+  for step in ["Workshop", "These numbers are right"] { tab.click(step) }
+  tab.reload()
+  expect tab.count(css(".lost")) == 0 and tab.is_visible("Ready to make")
+}
+
 test "changes add up even while the browser can't save them" {
   tab = open_frame_editor()
   tab.set_storage_full(true)
@@ -104,7 +130,7 @@ test "changes add up even while the browser can't save them" {
 
 test "a design isn't ready just because the workshop's limits can't be read" {
   tab = open_with(examples.firebird, "dye")
-  tab.store(:local, "workshop", `{"dancers": 300, "weight_limit": 2000, "headwind": 41}`)
+  tab.store(:unsent, "workshop", `{"dancers": 300, "weight_limit": 2000, "headwind": 41}`)
   tab.reload()
   expect tab.texts(css(".verdict strong")) == ["Not ready", "Not ready"]
 }
@@ -116,7 +142,7 @@ test "no damage to the saved workshop makes an overweight design ready, even aft
   cut = saved.size * Int(setting) / Setting.all.size
   tab = open_with(two_tone(), "dye")
   tab.store(
-    :local,
+    :unsent,
     "workshop",
     each(saved[..cut], saved[cut..], saved.replace(":{Int(setting)}", ":-1")),
   )
@@ -132,7 +158,7 @@ test "no damage to the saved workshop makes an overweight design ready, even aft
 test "a design that can't be read isn't replaced in silence" {
   tab = open_with(five_plumes())
   expect tab.count(css(".lost")) == 0
-  tab.store(:local, "design", `{"name": "Sample", "frame": "half_`)
+  tab.store(:unsent, "design", `{"name": "Sample", "frame": "half_`)
   tab.reload()
   expect tab.texts(css(".lost")) == [
     "Your saved design couldn't be read, so this is an example. If you saved a copy, open that file.",

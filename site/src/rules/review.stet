@@ -36,7 +36,9 @@ pub type Review {
 }
   // A design beyond the workshop's limit for weight or backward pull is never ready.
   claim if @is_ready {
-    not @workshop.is_stand_in and @weight <= @workshop.weight_limit and @pull <= @workshop.pull_limit
+    not @workshop.is_stand_in
+      and @weight <= @workshop.weight_limit
+      and @pull <= @workshop.pull_limit
   }
   // Whatever the estimates say, nobody carries more than the limit in the catalog's materials, and
   // a ready design doesn't rely on the wind to ease its pull.

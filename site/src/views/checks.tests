@@ -31,20 +31,20 @@ test "going over either limit takes the ready mark away, and shows in the figure
   tab = open_with(Design { ..fan_of(Ring(:ostrich, 21, 80, 80, [:white])), trimmings: [:fringe] })
   expect tab.is_visible("Ready to make")
 
-  tab.store(:local, "workshop", `{"headwind": 0, "weight_limit": 2110}`)
+  tab.store(:unsent, "workshop", `{"headwind": 0, "weight_limit": 2110}`)
   expect tab.is_visible("Not ready") and not tab.is_visible("Ready to make")
   expect tab.texts(css(".gauge b")) == ["2.12 kg", "0.66 kg"]
   expect tab.texts(css(".gauge.over small")) == ["limit 2.11 kg"]
   expect tab.texts(css(".verdict li")) == ["It weighs 0.01 kg too much."]
 
-  tab.store(:local, "workshop", `{"headwind": 0, "pull_limit": 600}`)
+  tab.store(:unsent, "workshop", `{"headwind": 0, "pull_limit": 600}`)
   expect tab.texts(css(".gauge.over small")) == ["limit 0.60 kg"]
   expect tab.texts(css(".verdict li")) == ["It pulls back 0.06 kg too hard."]
 }
 
 test "a fan that weighs half the limit fills its gauge halfway to the mark" {
   tab = open_with(five_plumes())
-  tab.store(:local, "workshop", `{"weight_limit": 2618}`)
+  tab.store(:unsent, "workshop", `{"weight_limit": 2618}`)
   level = tab.bounding_box(css(".outcome + .gauge .level"))
   mark = tab.bounding_box(css(".outcome + .gauge .limit"))
   expect (2.0 * level.width).is_near(mark.x - level.x, 1.0)
@@ -56,7 +56,7 @@ test "a design with every fault has them all listed, on the screen and on both s
   design.rings[0].sockets = 61
   tab = open_with(design, each("card", "dye"))
   tab.store(
-    :local,
+    :unsent,
     "workshop",
     `{"headwind": 0, "weight_limit": 4000, "pull_limit": 1000, "avenue_width": 300}`,
   )

@@ -41,14 +41,14 @@ test "a copy has the whole design, and opening one leaves the workshop's limits 
   tab = open_with(examples.firebird)
   enter(tab, "Weight limit", "3")
   enter(tab, "Pull limit", "2")
-  workshop = tab.stored(:local, "workshop")
+  workshop = tab.stored(:unsent, "workshop")
   tab.click("Save a copy")
   expect tab.downloads()[0].text() == json.encode(examples.firebird)
 
   tab.type("Design name", "Toucan")
   choose_file(tab, tab.downloads()[0].text())
-  expect tab.stored(:local, "design") == json.encode(examples.firebird)
-  expect tab.stored(:local, "workshop") == workshop
+  expect tab.stored(:unsent, "design") == json.encode(examples.firebird)
+  expect tab.stored(:unsent, "workshop") == workshop
   expect tab.texts(css(".gauge.over small")) == ["limit 3.00 kg", "limit 2.00 kg"]
 }
 
@@ -107,5 +107,6 @@ test "no run of opening, undoing and reloading loses a design that was on the pa
 }
 
 fn is_kept(tab: BrowserTab, design: Design) -> Bool {
-  tab.stored_keys(:local).any(key => tab.stored(:local, key)?.contains(json.encode(design)) == true)
+  tab.stored_keys(:unsent)
+    .any(key => tab.stored(:unsent, key)?.contains(json.encode(design)) == true)
 }

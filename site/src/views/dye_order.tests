@@ -93,7 +93,7 @@ test "whoever dyes what the sheet says can dress the group, and has the spares l
   }
 
   tab = open_with(design, "dye")
-  tab.store(:local, "workshop", json.encode(workshop))
+  tab.store(:unsent, "workshop", json.encode(workshop))
 
   var worn = Map<(Dye, Text), Int>()
   for socket in layout.sockets(design) {

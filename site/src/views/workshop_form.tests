@@ -36,7 +36,7 @@ test "a mistake is explained, and the last good value stays in use" {
 
 test "numbers that stand in for unreadable ones hold a design back until they're confirmed" {
   tab = open_with(fan_of(Ring(:ostrich, 21, 80, 80, [:white])))
-  tab.store(:local, "workshop", "not a workshop")
+  tab.store(:unsent, "workshop", "not a workshop")
   enter(tab, "Dancers", "300")
   expect tab.texts(css(".verdict li"))
     == ["The saved limits couldn't be read. Check the numbers under Workshop."]
