@@ -67,6 +67,11 @@ test "Firebird's gold has all six of its lines" {
   ]
 }
 
+test "the longest goose plumes are ordered at 35 cm, since there are none of 40" {
+  tab = open_with(Design { ..five_plumes(), rings: [Ring(:goose, 5, 35, 29, [:white])] }, "dye")
+  expect lines_under(tab, :white) == ["Goose, 30 cm 2 160 16 4", "Goose, 35 cm 3 240 24 6"]
+}
+
 test "a color is printed whole, even with every length of every feather" {
   rings = Feather.all.map(feather => Ring(feather, 41, feather.longest, feather.shortest, [:gold]))
   tab = open_with(Design { ..five_plumes(), rings }, "dye")
