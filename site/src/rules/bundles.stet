@@ -34,6 +34,9 @@ pub fn stock_for(plume: Plume) -> Stock {
   // A plume can be cut shorter, but not longer.
   claim plume.length <= result.length < plume.length + 10
 
+  // Nobody is sent for a length that the feather doesn't come in.
+  claim plume.feather.shortest <= result.length <= plume.feather.longest
+
   length = plume.length.ceil_div(length_step) * length_step
   Stock { dye: plume.dye, feather: plume.feather, length }
 }

@@ -4,6 +4,7 @@ import ./catalog { Dye, Feather, Frame, Tip }
 import ./design { Design, Edge, Length, Ring }
 
 pub data Plume { feather: Feather, dye: Dye, length: Length, tip: Tip }
+  where feather.shortest <= length <= feather.longest
 
 // Left and right are as seen from the front.
 pub data Socket {
