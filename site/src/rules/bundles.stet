@@ -5,7 +5,8 @@ import ./workshop { Workshop }
 
 part proofs/bundles
 
-// Plumes are sold in lengths that go up by this many centimeters, and are then cut to size.
+// Plumes are sold in lengths that go up by this many centimeters, as far as the feather's longest,
+// and are then cut to size.
 const length_step = 10
 
 // The plumes in a bundle are all alike, and are dyed together.
@@ -37,7 +38,7 @@ pub fn stock_for(plume: Plume) -> Stock {
   // Nobody is sent for a length that the feather doesn't come in.
   claim plume.feather.shortest <= result.length <= plume.feather.longest
 
-  length = plume.length.ceil_div(length_step) * length_step
+  length = min(plume.length.ceil_div(length_step) * length_step, plume.feather.longest)
   Stock { dye: plume.dye, feather: plume.feather, length }
 }
 

@@ -64,7 +64,7 @@ test "whoever follows the printed card fills each socket once, with the design's
 
     designed = layout.ring_sockets(design, ring).map(socket => {
       (angle, length) = (socket.angle.abs(), socket.plume.length)
-      bundle = (length + 9) / 10 * 10
+      bundle = min((length + 9) / 10 * 10, socket.plume.feather.longest)
       "{socket.name()} {angle / 10}.{angle % 10}° {socket.plume.dye.label} {bundle} cm {length} cm"
     })
 

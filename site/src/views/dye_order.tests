@@ -103,7 +103,7 @@ test "whoever dyes what the sheet says can dress the group, and has the spares l
   var worn = Map<(Dye, Text), Int>()
   for socket in layout.sockets(design) {
     plume = socket.plume
-    name = "{plume.feather.label}, {(plume.length + 9) / 10 * 10} cm"
+    name = "{plume.feather.label}, {min((plume.length + 9) / 10 * 10, plume.feather.longest)} cm"
     worn.get_or_insert((plume.dye, name), 0) += workshop.dancers
   }
 
