@@ -20,6 +20,32 @@ test "painting a plume paints its twin, by pointer or by key" {
   expect drawn_colors(tab) == "gold scarlet gold scarlet gold"
 }
 
+test "the plume that Enter would paint is outlined in front of all the others" {
+  // The second ring is white, and is wholly hidden behind the first.
+  var design = fan_of(Ring(:ostrich, 5, 80, 80, [:white]))
+  design.rings.push(Ring(:goose, 3, 20, 20, [:white]))
+  tab = open_with(design)
+  tab.click("Paint with Lime")
+  outline = css(".plan > .focus:last-child")
+  tab.focus("Paint L1 of ring 2")
+  for _ in 0..8 {
+    expect tab.count(outline) == 1
+    expect tab.attribute(outline, "transform") == tab.attribute(css(".plume:focus"), "transform")
+    tab.press("tab")
+  }
+
+  expect tab.count(outline) == 0
+}
+
+test "Tab passes over the plumes while there's no brush" {
+  tab = open_with(five_plumes())
+  tab.focus("Silhouette")
+  for _ in 0..5 {
+    tab.press("tab")
+    expect tab.count(css(".plume:focus")) == 0
+  }
+}
+
 test "once the brush is put down, a click paints nothing" {
   tab = open_with(five_plumes())
   tab.click("Paint with Lime")
