@@ -15,4 +15,8 @@
 .dimensions text { fill: var(--foreground); font-size: 7px; text-anchor: middle; }
 
 .plume[role="button"] { outline: none; cursor: crosshair; }
-.plume[role="button"]:is(:hover, :focus-visible) > path { stroke: white; stroke-width: 1; }
+.plume[role="button"]:hover > path { stroke: white; stroke-width: 1; }
+
+.focus { fill: none; stroke: white; stroke-width: 1; stroke-linejoin: round; pointer-events: none; }
+.focus .halo { stroke: black; stroke-width: 3; }
+.plan:not(:has(:focus-visible)) .focus { display: none; }

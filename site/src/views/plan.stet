@@ -10,6 +10,9 @@ const margin = 26.0
 const vane_steps = 24
 
 pub view Plan(review: Review, can_pick: Bool = false, on.pick: Socket) {
+  // The ring and the place of the plume that has the focus.
+  var focused: (Int, Int)? = none
+
   reach = review.extent
   (width, height) = (reach.left + reach.right + 2.0 * margin, reach.up + reach.down + 1.5 * margin)
 
@@ -21,17 +24,35 @@ pub view Plan(review: Review, can_pick: Bool = false, on.pick: Socket) {
   >
     <Wires review={review}/>
     for socket in back_to_front(review.sockets) key (socket.ring, socket.place) {
-      <Vane socket={socket} can_pick={can_pick} on.pick={on.pick(socket)}/>
+      if can_pick {
+        <Vane
+          socket={socket}
+          role="button"
+          tabindex="0"
+          aria-label="Paint {socket.full_name()}"
+          on.focus={@focused = (socket.ring, socket.place)}
+          on.blur={@focused = none}
+          on.click={on.pick(socket)}
+          on.keydown.enter={on.pick(socket)}
+          on.keydown.space.prevent={on.pick(socket)}
+        />
+      } else {
+        <Vane socket={socket}/>
+      }
     }
     for index, gap in review.gaps key index { <path class="gap" d={gap_path(gap)}/> }
     <Dimensions reach={reach}/>
+    if can_pick
+        and review.sockets.first_where(it => @focused == (it.ring, it.place)) is some(socket) {
+      <FocusOutline socket={socket}/>
+    }
   </svg>
 }
 
 pub view Thumbnail(design: Design) {
   <svg class="thumbnail" viewBox="-155 -155 310 255" aria-hidden="true">
     for index, socket in back_to_front(layout.sockets(design)) key index {
-      <Vane socket={socket} can_pick={false}/>
+      <Vane socket={socket}/>
     }
   </svg>
 }
@@ -57,7 +78,7 @@ view Wires(review: Review) {
   </g>
 }
 
-view Vane(socket: Socket, can_pick: Bool, on.pick) {
+view Vane(socket: Socket, ...g) {
   plume = socket.plume
   length = F64(plume.length)
 
@@ -67,12 +88,7 @@ view Vane(socket: Socket, can_pick: Bool, on.pick) {
     transform="rotate({F64(socket.angle) / 10.0}) translate(0 {-socket.radius})"
     data-ring={socket.ring + 1}
     data-place={socket.place}
-    role={if can_pick { "button" }}
-    tabindex={if can_pick { 0 }}
-    aria-label={if can_pick { "Paint {socket.full_name()}" }}
-    on.click={on.pick()}
-    on.keydown.enter={on.pick()}
-    on.keydown.space.prevent={on.pick()}
+    ...
   >
     <path d={vane_path(plume)}/>
     <line y2={-0.85 * length}/>
@@ -80,6 +96,14 @@ view Vane(socket: Socket, can_pick: Bool, on.pick) {
       <ellipse class="eye" cy={-0.87 * length} rx="2.6" ry="3.4"/>
     }
     if plume.tip != :bare { <circle class="tip" cy={1.5 - length} r="1.3"/> }
+  </g>
+}
+
+// A light line on a dark one shows against any dye.
+view FocusOutline(socket: Socket) {
+  <g class="focus" transform="rotate({F64(socket.angle) / 10.0}) translate(0 {-socket.radius})">
+    <path class="halo" d={vane_path(socket.plume)}/>
+    <path d={vane_path(socket.plume)}/>
   </g>
 }
 
