@@ -2,12 +2,14 @@
 """Prints the page to PDF, and reads each page back. A page test can't, since it has no page breaks."""
 import json
 import os
+import random
 import sys
 
 sys.dont_write_bytecode = True
 from printing import chromium, pdf
 
 A4 = (8.27, 11.69)
+PAPERS = [A4, (8.5, 11), (11.69, 8.27), (5.83, 8.27)]
 READY, NOT_READY = "Ready to make", "Not ready"
 
 
@@ -28,7 +30,7 @@ def expect_on_every_page(pages, name, verdict):
         assert name in text and verdict in text and other not in text, f"page {number} of {len(pages)}: {text[:200]}"
 
 
-def rows_of(pages):
+def lines_of(pages):
     return [line for page in pages for line in page.lines()]
 
 
@@ -54,11 +56,48 @@ def a_table_that_runs_over_a_page_keeps_all_its_rows(tab):
     expect_on_every_page(pages, "Toucan", NOT_READY)
     names = [f"L{n}" for n in range(30, 0, -1)] + ["C"] + [f"R{n}" for n in range(1, 31)]
     rows = [f"{name} {abs(at - 30) * 3}.0° Gold 80 cm 80 cm 1" for at, name in enumerate(names)]
-    assert [line for line in rows_of(pages) if "Gold" in line] == rows
+    assert [line for line in lines_of(pages) if "Gold" in line] == rows
     assert not any(rows[0] in page.lines() and rows[60] in page.lines() for page in pages)
+
+
+def drawn(lot, name):
+    feathers = ["goose", "rooster", "ostrich", "peacock", "pheasant"]
+    colors = ["white", "canary", "gold", "scarlet", "wine", "violet", "royal", "sky", "lime", "black"]
+    rings = [
+        {**ring(lot.choice(feathers), lot.randint(3, 61), 130, lot.sample(colors, 8)), "center_length": 15}
+        for _ in range(lot.randint(1, 6))
+    ]
+    return {"name": name, "frame": "sunburst", "is_symmetrical": lot.random() < 0.5, "rings": rings}
+
+
+def any_printout_has_its_name_and_verdict_on_every_page_and_all_its_rows(tab):
+    lot, verdicts = random.Random(1), set()
+
+    # The field takes 60 letters, but a file's name can be longer than a page.
+    names = ["Pavão", '"; } \\ <b>', "Rainha da bateria " * 3 + "do Rio", "Arara " * 900]
+    for at in range(16):
+        name, paper = names[at % 4], PAPERS[at // 4]
+        design = drawn(lot, name)
+        workshop = {"weight_limit": lot.choice([500, 30000]), "pull_limit": 30000, "widest_gap": 30}
+        for view in ["card", "dye", ["dancer", "silhouette", "load", "avenue"][(at + at // 4) % 4]]:
+            pages = printed(tab, view, design, workshop, paper)
+            [verdict] = tab.texts(".checks .verdict strong")
+            expect_on_every_page(pages, name[:60], verdict)
+            verdicts.add(verdict)
+            if view in ["card", "dye"]:
+                assert all(reason in pages[0].text() for reason in tab.texts(".checks .verdict li"))
+                expect_all_rows(pages, tab.texts("tbody tr"))
+
+    assert verdicts == {READY, NOT_READY}
+
+
+def expect_all_rows(pages, on_screen):
+    rows = [pdf.tidy(row) for row in on_screen]
+    assert rows and [line for line in lines_of(pages) if line in rows] == rows
 
 
 with chromium.open_tab(os.environ["SITE"], seconds=240) as tab:
     tab.visit("/", until=".stage")
     overweight_firebird_is_not_ready_on_any_page(tab)
     a_table_that_runs_over_a_page_keeps_all_its_rows(tab)
+    any_printout_has_its_name_and_verdict_on_every_page_and_all_its_rows(tab)
