@@ -107,6 +107,9 @@
     background: none;
   }
 
-  /* A picture has no height of its own. */
-  .stage [role="tabpanel"]:not(:has(.paper)) { display: flex; height: 22cm; }
+  /* This lets the running head repeat. */
+  .app { display: table; width: 100%; table-layout: fixed; }
+
+  /* A picture has no height of its own, and has to fit on one page under that head. */
+  .stage [role="tabpanel"]:not(:has(.paper)) { display: flex; min-height: min(22cm, 100vh - 7rem); }
 }

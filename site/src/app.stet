@@ -4,6 +4,7 @@ import widgets/tooltips
 import ./studio
 import ./views/checks { Checks }
 import ./views/editor { Editor }
+import ./views/running_head { RunningHead }
 import ./views/stage { Showing, Stage }
 import ./views/top_bar { TopBar }
 
@@ -26,6 +27,7 @@ view Page(edit show: Showing = :dancer) at "/" {
   }
 
   <div class="app dark" on.keydown={press(event)}>
+    <RunningHead review={studio.review}/>
     <TopBar/>
     if studio.is_design_lost {
       <p class="lost alert warning" role="alert">

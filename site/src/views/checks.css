@@ -18,7 +18,7 @@
 }
 
 .verdict.ready { background: var(--success-soft); color: var(--success); }
-.verdict strong { display: flex; align-items: center; gap: 0.5rem; font-size: 1.1rem; }
+strong { display: flex; align-items: center; gap: 0.5rem; font-size: 1.1rem; }
 .verdict ul { margin: 0.4rem 0 0; padding-left: 1.1rem; color: var(--foreground); }
 
 .gauge > span, .gauge small, dt { color: var(--muted-foreground); }

@@ -29,18 +29,24 @@ pub view Checks(review: Review, on.show_gaps) {
   </aside>
 }
 
-// This is the only view that marks a design ready, on the screen or on paper.
 pub view Verdict(review: Review) {
   <div class="verdict" class.ready={review.is_ready}>
-    if review.is_ready {
-      <strong><Icon name={icons.badge_check}/>"Ready to make"</strong>
-    } else {
-      <strong><Icon name={icons.triangle_alert}/>"Not ready"</strong>
+    <Mark review={review}/>
+    if not review.is_ready {
       <ul>
         for index, problem in review.problems key index { <li>{described(problem)}</li> }
       </ul>
     }
   </div>
+}
+
+// This is the only view that marks a design ready, on the screen or on paper.
+pub view Mark(review: Review) {
+  if review.is_ready {
+    <strong><Icon name={icons.badge_check}/>"Ready to make"</strong>
+  } else {
+    <strong><Icon name={icons.triangle_alert}/>"Not ready"</strong>
+  }
 }
 
 fn described(problem: Problem) -> Text {

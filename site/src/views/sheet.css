@@ -46,4 +46,7 @@ dd { margin: 0; font-weight: 600; }
   .print-bar { display: none; }
   .paper { --background: white; display: block; width: auto; margin: 0; padding: 0; }
   .paper > :global(*) { margin-bottom: 1.2rem; }
+
+  /* However long the name is, the reasons stay on the first page. */
+  h2 { max-height: 3lh; overflow: hidden; }
 }
