@@ -47,6 +47,15 @@ def overweight_firebird_is_not_ready_on_any_page(tab):
         assert "It weighs 0.07 kg too much." in pages[0].text()
 
 
+def the_first_page_has_the_loads_their_limits_and_the_wind(tab):
+    for view in ["card", "dye"]:
+        for wind, pull, verdict in [(10, "2.93", READY), (15, "5.02", NOT_READY)]:
+            pages = printed(tab, view, None, {"headwind": wind})
+            expect_on_every_page(pages, "Firebird", verdict)
+            figures = f"Weight 4.07 kg, limit 5.00 kg Backward pull {pull} kg, limit 5.00 kg Headwind {wind} km/h"
+            assert f"{figures} Gusts and dancing aren't counted." in pages[0].text().replace(" ,", ",")
+
+
 def a_table_that_runs_over_a_page_keeps_all_its_rows(tab):
     rings = [ring("ostrich", 61, 80, ["gold"])]
     design = {"name": "Toucan", "frame": "half_moon", "is_symmetrical": False, "rings": rings}
@@ -86,6 +95,7 @@ def any_printout_has_its_name_and_verdict_on_every_page_and_all_its_rows(tab):
             verdicts.add(verdict)
             if view in ["card", "dye"]:
                 assert all(reason in pages[0].text() for reason in tab.texts(".checks .verdict li"))
+                assert "Gusts and dancing aren't counted." in pages[0].text()
                 expect_all_rows(pages, tab.texts("tbody tr"))
 
     assert verdicts == {READY, NOT_READY}
@@ -99,5 +109,6 @@ def expect_all_rows(pages, on_screen):
 with chromium.open_tab(os.environ["SITE"], seconds=240) as tab:
     tab.visit("/", until=".stage")
     overweight_firebird_is_not_ready_on_any_page(tab)
+    the_first_page_has_the_loads_their_limits_and_the_wind(tab)
     a_table_that_runs_over_a_page_keeps_all_its_rows(tab)
     any_printout_has_its_name_and_verdict_on_every_page_and_all_its_rows(tab)

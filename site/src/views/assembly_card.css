@@ -20,3 +20,9 @@ section :global(thead th:is(:nth-child(1), :nth-child(3))) { width: 23%; }
   section :global(div table) { table-layout: auto; }
   .tick::before { content: none; }
 }
+
+/* This leaves room on the first page for a ring of fifteen steps. */
+@media print {
+  .drawing { height: 14.5rem; }
+  dl { gap: 0.4rem; }
+}

@@ -42,6 +42,10 @@ h2 { margin: 0; font: 700 2rem var(--font-heading); overflow-wrap: anywhere; }
 dt { color: var(--muted-foreground); font-size: 0.8rem; }
 dd { margin: 0; font-weight: 600; }
 
+.basis { display: flex; flex-wrap: wrap; gap: 0.2rem 2rem; margin: 0; padding: 0; list-style: none; }
+.basis li { margin: 0; }
+.basis .hint { flex-basis: 100%; }
+
 @media print {
   .print-bar { display: none; }
   .paper { --background: white; display: block; width: auto; margin: 0; padding: 0; }

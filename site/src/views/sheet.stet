@@ -2,6 +2,7 @@
 // mistaken for a finished design once it's printed.
 import icons { Icon }
 import ../rules/review { Review }
+import ../units { kilograms }
 import ./checks { Verdict }
 
 pub view Sheet(title: Str, review: Review, children: view()) {
@@ -15,8 +16,23 @@ pub view Sheet(title: Str, review: Review, children: view()) {
       <hgroup><p>{title}</p><h2>{review.design.title()}</h2></hgroup>
       <Verdict review={review}/>
     </header>
+    <Basis review={review}/>
     children()
   </article>
+}
+
+// The verdict has no safety margin but the one that a workshop puts in these numbers.
+view Basis(review: Review) {
+  workshop = review.workshop
+
+  <ul class="basis">
+    <li>"Weight "<b>{kilograms(review.weight)}</b>", limit {kilograms(workshop.weight_limit)}"</li>
+    <li>
+      "Backward pull "<b>{kilograms(review.pull)}</b>", limit {kilograms(workshop.pull_limit)}"
+    </li>
+    <li>"Headwind "<b>"{workshop.headwind} km/h"</b></li>
+    <li class="hint">"Gusts and dancing aren't counted."</li>
+  </ul>
 }
 
 pub view Fact(label: Str, children: view()) {
