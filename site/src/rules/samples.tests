@@ -1,7 +1,7 @@
 // Small designs whose figures can be worked out by hand, and full-sized ones that are drawn by lot.
 import random
 import ./catalog { Dye, Feather, Frame, Tip, Trimming }
-import ./design { Design, Edge, Ring }
+import ./design { Design, Edge, Length, Ring }
 
 // An upright half moon with one ring and no trimmings.
 pub fn fan_of(ring: Ring) -> Design {
@@ -10,6 +10,12 @@ pub fn fan_of(ring: Ring) -> Design {
 
 // From the left, the plumes are gold 40, scarlet 50, gold 60, scarlet 50 and gold 40.
 pub fn five_plumes() -> Design { fan_of(Ring(:ostrich, 5, 60, 40, [:gold, :scarlet])) }
+
+// A crest that's small enough for the dancer to stick out past its short side.
+pub fn goose_crest(left: Length, center: Length, right: Length) -> Design {
+  ring = Ring { ..Ring(:goose, 21, center, left, [:white]), right_length: right }
+  Design { ..fan_of(ring), frame: :crest, is_symmetrical: false }
+}
 
 // An upright half moon with all six rings, no two alike, and every kind of feather and tip.
 pub fn six_rings() -> Design {
