@@ -1,4 +1,5 @@
 // Lines the group up across the avenue. Widths are in centimeters.
+import ./silhouette { Extent }
 import ./workshop { Workshop }
 
 // A dancer takes up this much room, however small the fan is.
@@ -31,6 +32,15 @@ pub fn formation(fan_width: Int, workshop: Workshop) -> Formation {
   width = max(fan_width, dancer_width)
   across = (workshop.avenue_width + workshop.clearance) / (width + workshop.clearance)
   Formation { width, across, rows: if across > 0 { workshop.dancers.ceil_div(across) } else { 0 } }
+}
+
+// Whether this is the fewest whole centimeters that hold a fan and the dancer under its hub, to a
+// hair. No fan reaches a fifth of the ten meters that this covers.
+pub spec fn is_just_enough(width: Int, fan: Extent) -> Bool {
+  needed = max(fan.left, 40.0) + max(fan.right, 40.0)
+  if 0.0 <= fan.left <= 1000.0 and 0.0 <= fan.right <= 1000.0 {
+    needed - 0.00001 <= F64(width) < needed + 1.0
+  }
 }
 
 spec fn fits(dancers: Int, width: Int, workshop: Workshop) -> Bool {

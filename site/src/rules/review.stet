@@ -51,6 +51,8 @@ pub type Review {
   claim identical(@gaps, gaps.find(@sockets, @workshop.widest_gap))
   claim identical(@extent, silhouette.extent(@sockets))
   claim @formation == avenue.formation(@extent.width(), @workshop)
+  // Each dancer in a row has room for her body and her fan, and no more.
+  claim avenue.is_just_enough(@formation.width, @extent)
   // The order is for all of those sockets, and covers the whole group plus spares.
   claim dresses_the_group(@order, @sockets, @workshop)
   claim covers(@order.bundles, @design.rings.sum(ring => ring.sockets), @workshop)

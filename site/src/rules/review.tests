@@ -1,6 +1,7 @@
-import ./design { Ring }
+import ./design { Length, Ring }
+import ./catalog { Frame }
 import ./model
-import ./samples { drawn, fan_of, five_plumes, six_rings }
+import ./samples { drawn, fan_of, five_plumes, goose_crest, six_rings }
 
 // The frame is 1,200 g and pulls 343 g. The ring is 37.7 + 21 * (5 + 15.2) g, and pulls 132 g.
 fn full_fan() -> Design { fan_of(Ring(:ostrich, 21, 80, 80, [:white])) }
@@ -77,4 +78,20 @@ test "a limit just under the plain model's load holds any design back, and says 
 
   // No workshop can set a limit below 500 g.
   if pull > 500.0 { expect review.problems.any(it => it is :pulls_too_hard(_)) }
+}
+
+test "by the plain model, a row of bodies and fans fits the avenue, and one more wouldn't" {
+  lengths: List<Length> = [15, 22, 28, 35]
+  small = goose_crest(lengths[each(0..4)], 25, lengths[each(0..4)])
+  design = Design { ..small, frame: Frame.all[each(0..Frame.all.size)] }
+  sockets = layout.sockets(design)
+
+  // From the hub, whichever sticks out further. The page's reach can be 2 mm out on each side.
+  room = [270.0, 90.0].sum(side => max(model.reach(sockets, side), 40.0))
+  for clearance in [0, 30] {
+    workshop = Workshop { avenue_width: 5000, clearance }
+    across = F64(Review(design, workshop).formation.across)
+    expect across * (room - 0.4) + (across - 1.0) * F64(clearance) <= 5000.0
+    expect (across + 1.0) * (room + 0.4).ceil() + across * F64(clearance) > 5000.0
+  }
 }
