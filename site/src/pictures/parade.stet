@@ -1,5 +1,6 @@
 // The whole group coming down the avenue. The front row is to scale with the avenue's width.
 import browser
+import ../rules/avenue
 import ../rules/catalog { Dye }
 import ../rules/review { Review, hub_height }
 import ./camera { Camera, Point }
@@ -65,7 +66,8 @@ fn draw_crowd(pen: Pen, perspective: Perspective, half: F64) {
 }
 
 fn draw_rows(pen: Pen, perspective: Perspective, review: Review) {
-  (formation, workshop, reach) = (review.formation, review.workshop, review.extent)
+  (formation, workshop) = (review.formation, review.workshop)
+  reach = avenue.with_dancer(review.extent)
   (width, height) = (F64(formation.width) + 80.0, hub_height + reach.up + 20.0)
 
   // One dancer is drawn in full, at twice the size for sharpness, and the rest are copies.

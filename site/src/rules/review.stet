@@ -50,7 +50,7 @@ pub type Review {
   claim @sockets == layout.sockets(@design)
   claim identical(@gaps, gaps.find(@sockets, @workshop.widest_gap))
   claim identical(@extent, silhouette.extent(@sockets))
-  claim @formation == avenue.formation(@extent.width(), @workshop)
+  claim @formation == avenue.formation(@extent, @workshop)
   // Each dancer in a row has room for her body and her fan, and no more.
   claim avenue.is_just_enough(@formation.width, @extent)
   // The order is for all of those sockets, and covers the whole group plus spares.
@@ -81,7 +81,7 @@ pub fn Review.new(design: Design, workshop: Workshop) -> Review {
   pull = load.backward_pull(design, workshop.headwind)
   bald = gaps.find(sockets, workshop.widest_gap)
   extent = silhouette.extent(sockets)
-  formation = avenue.formation(extent.width(), workshop)
+  formation = avenue.formation(extent, workshop)
 
   var problems = List<Problem>()
   if workshop.is_stand_in { problems.push(:unknown_limits) }

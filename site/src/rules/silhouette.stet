@@ -84,7 +84,12 @@ pub fn Extent.width(self) -> Int { whole_centimeters(@left + @right) }
 pub fn Extent.height(self) -> Int { whole_centimeters(@up + @down) }
 
 // Rounds up, apart from the slight error that a sine can have.
-fn whole_centimeters(length: F64) -> Int { length.round_to(6).ceil().to_int_clamped() }
+fn whole_centimeters(length: F64) -> Int {
+  claim if 0.0 <= length <= 2000.0 { length - 0.000001 <= F64(result) < length + 1.0 }
+
+  millionths = (length * 1e6).round().to_int_clamped()
+  millionths.ceil_div(1_000_000)
+}
 
 const outline_steps = 20
 

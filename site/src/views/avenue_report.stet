@@ -11,8 +11,14 @@ pub view AvenueReport(review: Review) {
   <footer class="caption">
     if formation.across == 0 {
       <h2>"Not one dancer fits across"</h2>
+      (fan, road) = (review.extent.width(), meters(workshop.avenue_width))
       <p>
-        "The fan is {meters(formation.width)} wide, and the avenue only {meters(workshop.avenue_width)}."
+        "The fan is {meters(fan)} wide, "
+        if formation.width > fan {
+          "but takes {meters(formation.width)} with its dancer, and the avenue is only {road}."
+        } else {
+          "and the avenue only {road}."
+        }
       </p>
     } else {
       used = avenue.row_width(formation.across, formation.width, workshop.clearance)

@@ -72,3 +72,19 @@ test "a fan that fits the avenue alone, but not with its dancer, is too wide" {
     "The fan is 0.99 m wide, but takes 1.03 m with its dancer, and the avenue is only 1.02 m.",
   ]
 }
+
+test "the picture stands a dancer 40 cm from the edge of her room, on her fan's short side" {
+  // The fan reaches 35 cm to the left and 55 cm to the right, so she's 7.5 cm left of the middle.
+  tab = open_with(Design { ..goose_crest(15, 25, 35), frame: :half_moon }, "avenue")
+  tab.store(:unsent, "workshop", `{"dancers": 1, "avenue_width": 400}`)
+  canvas = css("canvas")
+  box = tab.bounding_box(canvas)
+  pixels_a_centimeter = 0.92 * box.width / 400.0
+  boots = List.filled_by(55, at => at - 35).filter(across => {
+    color =
+      tab.color_at(canvas, box.width / 2.0 + F64(across) * pixels_a_centimeter, box.height * 0.88)
+    color.r > 150 and color.r > color.b
+  })
+
+  expect (F64(boots[0] + boots[boots.size - 1]) / 2.0).is_near(-7.5, 1.0)
+}
