@@ -67,3 +67,28 @@ pub fn stripes(tab: BrowserTab, down: F64) -> Text {
 
   found
 }
+
+pub fn open_example(tab: BrowserTab, name: Str) {
+  tab.click("Examples")
+  tab.click(name)
+}
+
+// Leaves Flamingo in use, with Firebird put aside as Toucan and then Amazon as Macaw.
+pub fn open_with_two_put_aside() -> BrowserTab {
+  tab = open_tab("/?show=silhouette")
+  for (name, example) in [("Toucan", "Amazon"), ("Macaw", "Flamingo")] {
+    tab.type("Design name", name)
+    open_example(tab, example)
+  }
+
+  tab
+}
+
+// The names in the Earlier designs menu, from the top.
+pub fn earlier_names(tab: BrowserTab) -> List<Text> {
+  if not tab.is_visible("Earlier designs") { return [] }
+  tab.click("Earlier designs")
+  names = tab.texts(css("[role=menuitem]:has(.thumbnail)"))
+  tab.press("escape")
+  names
+}

@@ -7,5 +7,12 @@ pub fn put_aside(edit shelf: List<Design>, design: Design) {
   claim shelf.has(design) or examples.all.has(design)
   claim every earlier in old shelf { shelf.has(earlier) }
 
+  // A design that's new to the shelf goes first, and the others keep their order.
+  claim if (old shelf).has(design) or examples.all.has(design) {
+    identical(shelf, old shelf)
+  } else {
+    identical(shelf, [design] + old shelf)
+  }
+
   if not shelf.has(design) and not examples.all.has(design) { shelf.insert(0, design) }
 }

@@ -1,7 +1,9 @@
 import json
 import random
 import test_tabs { BrowserTab, css, role }
-import ../helpers { drawn_colors, enter, open_with }
+import ../helpers {
+  drawn_colors, earlier_names, enter, open_example, open_with, open_with_two_put_aside,
+}
 import ../rules/design { Design }
 import ../rules/examples
 import ../rules/samples { five_plumes }
@@ -80,6 +82,19 @@ test "a design that an example replaced can be opened again after a reload" {
   expect tab.texts(role(:menuitem)) == ["Sample"]
   tab.click("Sample")
   expect tab.count(css(".plan .plume")) == 5
+}
+
+test "Earlier designs lists the latest first" {
+  expect earlier_names(open_with_two_put_aside()) == ["Macaw", "Toucan"]
+}
+
+test "opening a design puts aside the one that was saved last, even if this tab missed that save" {
+  tab = open_with(examples.firebird)
+  tab.type("Design name", "Toucan")
+  macaw = Design { ..examples.firebird, name: "Macaw" }
+  tab.store(:unsent, "design", json.encode(macaw), is_heard: false)
+  open_example(tab, "Amazon")
+  expect tab.value("Design name") == "Amazon" and earlier_names(tab) == ["Macaw"]
 }
 
 test "no run of opening, undoing and reloading loses a design that was on the page" {
