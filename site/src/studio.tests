@@ -1,6 +1,6 @@
 import json
 import test_tabs { BrowserTab, css, open_blank_tab, open_tab }
-import ./helpers { enter, open_with, two_tone }
+import ./helpers { earlier_names, enter, open_with, open_with_two_put_aside, two_tone }
 import ./rules/settings { Setting }
 import ./rules/workshop { Workshop }
 import ./rules/examples
@@ -163,4 +163,19 @@ test "a design that can't be read isn't replaced in silence" {
   expect tab.texts(css(".lost")) == [
     "Your saved design couldn't be read, so this is an example. If you saved a copy, open that file.",
   ]
+}
+
+const shelf_notice = "Your earlier designs couldn't be read. If you saved copies, open those files."
+
+test "earlier designs that can't be read don't vanish in silence, or change the verdict" {
+  tab = open_with_two_put_aside()
+  (limit, verdict) = each(("5", "Ready to make"), ("1", "Not ready"))
+  enter(tab, "Weight limit", limit)
+  expect tab.texts(css(".verdict strong")) == [verdict] and tab.count(css(".lost")) == 0
+
+  saved = tab.stored(:unsent, "shelf") else panic("two designs were put aside")
+  tab.store(:unsent, "shelf", saved.replace("half_moon", "half_mon"))
+  tab.reload()
+  expect tab.texts(css(".lost[role=alert]")) == [shelf_notice] and earlier_names(tab) == []
+  expect tab.value("Design name") == "Flamingo" and tab.texts(css(".verdict strong")) == [verdict]
 }
