@@ -1,6 +1,8 @@
 import json
 import test_tabs { BrowserTab, css, open_blank_tab, open_tab }
-import ./helpers { earlier_names, enter, open_with, open_with_two_put_aside, two_tone }
+import ./helpers {
+  earlier_names, enter, open_example, open_with, open_with_two_put_aside, two_tone,
+}
 import ./rules/settings { Setting }
 import ./rules/workshop { Workshop }
 import ./rules/examples
@@ -178,4 +180,23 @@ test "earlier designs that can't be read don't vanish in silence, or change the 
   tab.reload()
   expect tab.texts(css(".lost[role=alert]")) == [shelf_notice] and earlier_names(tab) == []
   expect tab.value("Design name") == "Flamingo" and tab.texts(css(".verdict strong")) == [verdict]
+}
+
+test "however their list is damaged, and whenever that's found, the page says so" {
+  set_time_limit(120s)
+  saved = json.encode<List<Design>>([five_plumes(), two_tone()])
+  tab = open_with(Design { ..five_plumes(), name: "Toucan" })
+  tab.store(:unsent, "shelf", saved)
+  damaged = each(saved[..saved.size / 2], "", "null", saved.replace(`"sockets":16`, `"sockets":62`))
+  moment = each("at once", "on opening the page", "on saving over it")
+  tab.store(:unsent, "shelf", damaged, is_heard: moment == "at once")
+  if moment == "on opening the page" { tab.reload() }
+  if moment != "on saving over it" { expect tab.is_visible(shelf_notice) }
+
+  // Putting a design aside starts a new list, which mustn't pass for the old one.
+  open_example(tab, "Amazon")
+  expect earlier_names(tab) == ["Toucan"] and tab.is_visible(shelf_notice)
+  expect tab.stored(:unsent, "shelf.unread") == damaged
+  tab.reload()
+  expect earlier_names(tab) == ["Toucan"] and not tab.is_visible(shelf_notice)
 }
