@@ -98,7 +98,7 @@
 
 @media print {
   @page { margin: 14mm; }
-  .top-bar, .editor, .checks, .stage-bar, .stage [role="tablist"] { display: none !important; }
+  .top-bar, .editor, .checks, .stage-bar, .screen-only, .stage [role="tablist"] { display: none !important; }
 
   .app, .workbench, .stage, .stage [role="tabpanel"] {
     display: block;

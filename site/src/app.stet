@@ -34,6 +34,11 @@ view Page(edit show: Showing = :dancer) at "/" {
         "Your saved design couldn't be read, so this is an example. If you saved a copy, open that file."
       </p>
     }
+    if studio.is_shelf_lost {
+      <p class="lost screen-only alert warning" role="alert">
+        "Your earlier designs couldn't be read. If you saved copies, open those files."
+      </p>
+    }
     <main class="workbench">
       <Editor/>
       <Stage showing={edit @show}/>

@@ -25,6 +25,10 @@ pub live is_design_lost =
 live is_workshop_lost =
   @saved_workshop.found is none and (@saved_workshop.is_unreadable or @old_workshop.is_unreadable)
 
+// A save replaces a list that can't be read, perhaps before anyone has seen the notice.
+var has_replaced_lost_shelf = false
+pub live is_shelf_lost = @saved_shelf.is_unreadable or @has_replaced_lost_shelf
+
 pub live design: Design = if @is_design_lost { examples.firebird } else { @saved_design.value }
 
 pub live workshop: Workshop = if @is_workshop_lost {
@@ -57,8 +61,14 @@ pub fn change_workshop(make_change: fn(edit Workshop)) {
 pub fn open(opened: Design) {
   @saved_design.read_again()
   replaced = @design
-  @saved_shelf.change(it => shelf.put_aside(edit it, replaced))
+  change_shelf(it => shelf.put_aside(edit it, replaced))
   change(it => it = opened)
+}
+
+fn change_shelf(make_change: pure fn(edit List<Design>)) {
+  @saved_shelf.read_again()
+  if @saved_shelf.is_unreadable { @has_replaced_lost_shelf = true }
+  @saved_shelf.change(make_change)
 }
 
 // Changes the design, as one step for Undo.

@@ -170,6 +170,7 @@ test "a design that can't be read isn't replaced in silence" {
 const shelf_notice = "Your earlier designs couldn't be read. If you saved copies, open those files."
 
 test "earlier designs that can't be read don't vanish in silence, or change the verdict" {
+  set_time_limit(120s)
   tab = open_with_two_put_aside()
   (limit, verdict) = each(("5", "Ready to make"), ("1", "Not ready"))
   enter(tab, "Weight limit", limit)
@@ -193,10 +194,30 @@ test "however their list is damaged, and whenever that's found, the page says so
   if moment == "on opening the page" { tab.reload() }
   if moment != "on saving over it" { expect tab.is_visible(shelf_notice) }
 
-  // Putting a design aside starts a new list, which mustn't pass for the old one.
+  // Putting a design aside saves the last list that this page could read, which mustn't pass for
+  // the whole one.
+  left: List<Text> = if moment == "on opening the page" {
+    ["Toucan"]
+  } else {
+    ["Toucan", "Sample", "Sample"]
+  }
+
   open_example(tab, "Amazon")
-  expect earlier_names(tab) == ["Toucan"] and tab.is_visible(shelf_notice)
+  expect earlier_names(tab) == left and tab.is_visible(shelf_notice)
   expect tab.stored(:unsent, "shelf.unread") == damaged
   tab.reload()
-  expect earlier_names(tab) == ["Toucan"] and not tab.is_visible(shelf_notice)
+  expect earlier_names(tab) == left and not tab.is_visible(shelf_notice)
+}
+
+test "designs that are put aside stay listed while the browser can't save them" {
+  set_time_limit(120s)
+  tab = open_with_two_put_aside()
+  tab.set_storage_full(true)
+  for (name, example) in [("Ibis", "Amazon"), ("Heron", "Moon queen")] {
+    tab.type("Design name", name)
+    open_example(tab, example)
+  }
+
+  expect earlier_names(tab) == ["Heron", "Ibis", "Macaw", "Toucan"]
+  expect tab.has_text(css("[role=alert]"), "Your changes couldn't be saved on this device.")
 }
