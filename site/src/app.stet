@@ -1,12 +1,17 @@
+import widgets/dialog
 import widgets/shortcuts { Command }
 import widgets/toasts
 import widgets/tooltips
+import ./rules/shelf
 import ./studio
 import ./views/checks { Checks }
 import ./views/editor { Editor }
 import ./views/running_head { RunningHead }
 import ./views/stage { Showing, Stage }
 import ./views/top_bar { TopBar }
+
+// A slip can't cost a design.
+claim before shelf.remove(_, _) { dialog.confirm returned true }
 
 type Shortcut = undo | redo
 
@@ -44,6 +49,7 @@ view Page(edit show: Showing = :dancer) at "/" {
       <Stage showing={edit @show}/>
       <Checks review={studio.review} on.show_gaps={@show = :silhouette}/>
     </main>
+    <dialog.ConfirmDialog/>
     <toasts.ToastList/>
     <tooltips.Tooltips/>
   </div>

@@ -65,6 +65,8 @@ pub fn open(opened: Design) {
   change(it => it = opened)
 }
 
+pub fn remove_earlier(design: Design) { change_shelf(it => shelf.remove(edit it, design)) }
+
 fn change_shelf(make_change: pure fn(edit List<Design>)) {
   @saved_shelf.read_again()
   if @saved_shelf.is_unreadable { @has_replaced_lost_shelf = true }

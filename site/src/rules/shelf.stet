@@ -16,3 +16,20 @@ pub fn put_aside(edit shelf: List<Design>, design: Design) {
 
   if not shelf.has(design) and not examples.all.has(design) { shelf.insert(0, design) }
 }
+
+// A design is known by all that's in it, since names repeat and another tab can shift its place.
+pub fn remove(edit shelf: List<Design>, design: Design) {
+  // No other design is lost.
+  claim every earlier in old shelf { earlier == design or shelf.has(earlier) }
+
+  // Just that one goes, and the rest keep their order.
+  claim if (old shelf).has(design) {
+    any at, earlier in old shelf {
+      earlier == design and identical(shelf, (old shelf)[..at] + (old shelf)[at + 1..])
+    }
+  } else {
+    identical(shelf, old shelf)
+  }
+
+  if shelf.find(design) is some(at) { _ = shelf.remove(at) }
+}

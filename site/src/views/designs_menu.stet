@@ -1,8 +1,9 @@
-// Opens examples and earlier designs, and saves and opens designs as files.
+// Opens examples, opens and removes earlier designs, and saves and opens designs as files.
 import browser
 import icons { Icon }
 import json
 import uploads
+import widgets/dialog
 import widgets/menus
 import widgets/toasts
 import ../rules/design { Design }
@@ -15,12 +16,19 @@ pub view DesignsMenu() {
     view label() {
       <Icon name={icons.sparkles}/><span class="wide-only">"Examples"</span>
     }
-    <Choices designs={examples.all}/>
+    for index, design in examples.all key index { <Choice design={design}/> }
   </menus.Menu>
   if not studio.earlier_designs.is_empty() {
     <menus.Menu class="ghost icon" aria-label="Earlier designs" data-tip="Earlier designs">
       view label() { <Icon name={icons.archive}/> }
-      <Choices designs={studio.earlier_designs}/>
+      for index, design in studio.earlier_designs key index {
+        <div class="earlier" role="none">
+          <Choice design={design}/>
+          <menus.MenuItem aria-label="Remove {design.title()}" on.click={ask_to_remove(design)}>
+            <Icon name={icons.trash_2}/>
+          </menus.MenuItem>
+        </div>
+      }
     </menus.Menu>
   }
   <uploads.FileButton
@@ -37,12 +45,23 @@ pub view DesignsMenu() {
   </button>
 }
 
-view Choices(designs: [Design]) {
-  for index, design in designs key index {
-    <menus.MenuItem on.click={open(design)}>
-      <Thumbnail design={design}/>{design.title()}
-    </menus.MenuItem>
-  }
+view Choice(design: Design) {
+  <menus.MenuItem on.click={open(design)}>
+    <Thumbnail design={design}/>{design.title()}
+  </menus.MenuItem>
+}
+
+action ask_to_remove(design: Design) {
+  skip if running
+
+  is_sure = await dialog.confirm(
+    "Remove {design.title()} from Earlier designs?",
+    detail: "This can't be undone.",
+    accept: "Remove",
+    is_destructive: true,
+  )
+
+  if is_sure { studio.remove_earlier(design) }
 }
 
 fn open(design: Design) {
