@@ -69,6 +69,14 @@ def a_table_that_runs_over_a_page_keeps_all_its_rows(tab):
     assert not any(rows[0] in page.lines() and rows[60] in page.lines() for page in pages)
 
 
+def the_longest_card_is_printed_whole(tab):
+    rings = [ring("pheasant", 61, 130, ["gold"])] * 6
+    design = {"name": "Largest", "frame": "sunburst", "is_symmetrical": False, "rings": rings}
+    pages = printed(tab, "card", design, {})
+    expect_on_every_page(pages, "Largest", NOT_READY)
+    assert sum(line.endswith("Gold 130 cm 130 cm 1") for line in lines_of(pages)) == 6 * 61
+
+
 def drawn(lot, name):
     feathers = ["goose", "rooster", "ostrich", "peacock", "pheasant"]
     colors = ["white", "canary", "gold", "scarlet", "wine", "violet", "royal", "sky", "lime", "black"]
@@ -82,7 +90,7 @@ def drawn(lot, name):
 def any_printout_has_its_name_and_verdict_on_every_page_and_all_its_rows(tab):
     lot, verdicts = random.Random(1), set()
 
-    # The field takes 60 letters, but a file's name can be longer than a page.
+    # The field takes 60 letters, but a name from a file can be longer than a page.
     names = ["Pavão", '"; } \\ <b>', "Rainha da bateria " * 3 + "do Rio", "Arara " * 900]
     for at in range(16):
         name, paper = names[at % 4], PAPERS[at // 4]
@@ -111,4 +119,5 @@ with chromium.open_tab(os.environ["SITE"], seconds=240) as tab:
     overweight_firebird_is_not_ready_on_any_page(tab)
     the_first_page_has_the_loads_their_limits_and_the_wind(tab)
     a_table_that_runs_over_a_page_keeps_all_its_rows(tab)
+    the_longest_card_is_printed_whole(tab)
     any_printout_has_its_name_and_verdict_on_every_page_and_all_its_rows(tab)
