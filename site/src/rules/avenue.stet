@@ -5,7 +5,7 @@ import ./workshop { Workshop }
 // A dancer stands under the hub, and takes this much on each side of it.
 const body_reach = 40.0
 
-// No fan leaves a dancer less than this, so a reach that isn't a number panics.
+// A dancer takes at least this much, however small her fan is.
 pub type Room = Int where it >= 80
 
 // `width` is the room that one dancer takes. If nobody fits across, there are no rows.

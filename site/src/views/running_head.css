@@ -17,6 +17,6 @@
 
   p > :global(strong) { flex: none; }
 
-  /* A header isn't repeated if it takes over a quarter of the page, and a file's name has no limit. */
+  /* A header over a quarter of a page tall isn't repeated, and a name from a file has no limit. */
   span { max-height: 3lh; overflow: hidden; overflow-wrap: anywhere; }
 }
