@@ -50,8 +50,16 @@ view BathLots(bath: Bath) {
 
   <section>
     <h3>
-      <Swatch dye={bath.dye}/>"{bath.dye.label}: {bath.bundles().with_noun("bundle", "bundles")}"
+      <Swatch dye={bath.dye}/>
+      "{bath.dye.label}: {bath.bundles().with_noun("bundle", "bundles")}"
     </h3>
-    <data_table.Table table={@table} label="{bath.dye.label} bundles" cards={false}/>
+    <data_table.Table table={@table} label="{bath.dye.label} bundles" cards={false}>
+      view cell(row, field) {
+        match field {
+          "plume" => "{row.plume}"
+          else => "{@table.cell_text(row, field).with_commas()}"
+        }
+      }
+    </data_table.Table>
   </section>
 }

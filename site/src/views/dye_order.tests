@@ -36,6 +36,13 @@ test "the order follows the workshop's numbers, and plumes that were painted by 
     == ["Dancers 33", "Plumes worn 165", "Spares, at 7% 13", "Bundles of 35 8"]
 }
 
+test "thousands have commas, in the lines and in the headings" {
+  tab = open_with(five_plumes(), "dye")
+  tab.store(:unsent, "workshop", `{"dancers": 5000, "bundle_size": 1}`)
+  expect tab.texts(css("h3, tbody tr"))[..2]
+    == ["Gold: 16,500 bundles", "Ostrich, 40 cm 2 10,000 1,000 11,000"]
+}
+
 fn lines_under(tab: BrowserTab, dye: Dye) -> List<Text> {
   tab.texts(css("table[aria-label='{dye.label} bundles'] tbody tr"))
 }
@@ -50,7 +57,7 @@ test "the order has all six rings, and rings of the same plume share a line" {
     "Rooster, 30 cm 4 320 32 8",
     "Peacock, 50 cm 6 480 48 11",
     "Scarlet: 25 bundles",
-    "Ostrich, 40 cm 14 1120 112 25",
+    "Ostrich, 40 cm 14 1,120 112 25",
     "Black: 13 bundles",
     "Pheasant, 100 cm 7 560 56 13",
   ]
@@ -59,7 +66,7 @@ test "the order has all six rings, and rings of the same plume share a line" {
 test "Firebird's gold has all six of its lines" {
   expect lines_under(open_with(examples.firebird, "dye"), :gold) == [
     "Ostrich, 40 cm 6 480 48 11",
-    "Ostrich, 50 cm 13 1040 104 23",
+    "Ostrich, 50 cm 13 1,040 104 23",
     "Pheasant, 70 cm 2 160 16 4",
     "Pheasant, 80 cm 4 320 32 8",
     "Pheasant, 90 cm 4 320 32 8",
@@ -111,7 +118,7 @@ test "whoever dyes what the sheet says can dress the group, and has the spares l
   for dye in Dye.all {
     for line in lines_under(tab, dye) {
       words = line.words().list()
-      ordered = words[6].to_int() else panic("a line ends with its bundles")
+      ordered = words[6].replace(",", "").to_int() else panic("a line ends with its bundles")
       needed = worn.swap_remove((dye, words[..3].join(" "))) else panic("nobody wears {line}")
       expect (ordered * workshop.bundle_size - needed) * 100 >= needed * workshop.spare_percent
       total += ordered

@@ -18,7 +18,14 @@ pub view LoadReport(review: Review) {
       <Picture scene={:side_view} label="The dancer from the side, with the forces on her harness"/>
     </div>
     <div class="parts">
-      <data_table.Table table={@table} label="Weight and pull by part" cards={false}/>
+      <data_table.Table table={@table} label="Weight and pull by part" cards={false}>
+        view cell(row, field) {
+          match field {
+            "part" => "{row.part}"
+            else => "{@table.cell_text(row, field).with_commas()}"
+          }
+        }
+      </data_table.Table>
       <p class="hint">
         "The harness pivots on its belt, so the shoulder straps hold back all that's behind it. "
         "These are estimates, so weigh the first fan before you make the rest."

@@ -12,7 +12,7 @@ test "the parts add up to the gauges" {
   tab = open_with(Design { ..five_plumes(), trimmings: [:collar, :medallion] }, "load")
   enter(tab, "Headwind", "0")
   expect tab.texts(css("tbody tr")) == [
-    "Half moon frame 1200 343",
+    "Half moon frame 1,200 343",
     "Ring 1, ostrich 109 31",
     "Gold medallion 320 165",
     "Jeweled collar 600 -377",
@@ -27,7 +27,7 @@ test "every part of the fullest design is listed, with the workshop's wind" {
   rows = tab.texts(css("tbody tr"))
   expect rows.size == 12
   expect rows[..11] == [
-    "Half moon frame 1200 343",
+    "Half moon frame 1,200 343",
     "Ring 1, goose 68 20",
     "Ring 2, rooster 85 30",
     "Ring 3, ostrich 174 70",
@@ -40,7 +40,8 @@ test "every part of the fullest design is listed, with the workshop's wind" {
     "Jeweled collar 600 -377",
   ]
 
-  shown = rows[11].strip_prefix("Headwind 0 ")?.to_int() else panic("the last row is the wind's")
+  shown = rows[11].strip_prefix("Headwind 0 ")?.replace(",", "").to_int()
+    else panic("the last row is the wind's")
   wind = model.wind(six_rings(), 25)
   expect F64(shown).is_near(wind.pull, wind.margin)
   expect tab.texts(css(".gauge b")) == ["3.93 kg", kilograms(945 + shown)]
