@@ -3,6 +3,7 @@ import storage
 import extra/undo
 import ./rules/design { Design }
 import ./rules/examples
+import ./rules/materials
 import ./rules/review { Review }
 import ./rules/shelf
 import ./rules/workshop { Workshop }
@@ -38,7 +39,7 @@ pub live workshop: Workshop = if @is_workshop_lost {
 }
 
 pub live earlier_designs: List<Design> = @saved_shelf.value
-pub live review = Review(@design, @workshop)
+pub live review = Review(@design, @workshop, materials.blank)
 
 // The verdict and the order are always for the design and the workshop that the editors show.
 tested claim @review.design == @design and @review.workshop == @workshop

@@ -1,4 +1,5 @@
-// What the workshop keeps in stock. Lengths are in centimeters.
+// What the workshop keeps in stock. Lengths are in centimeters. The weights are guesses, so ask
+// weights.milligrams, which knows the workshop's own.
 import json { Json }
 
 // A frame's wires are arcs round a hub between the shoulder blades. The first is `hub_radius` from

@@ -4,6 +4,7 @@ import ./catalog { Frame, Trimming }
 import ./design { Design, max_rings }
 import ./layout { Plume, Socket }
 import ./silhouette
+import ./weights { Weights, milligrams }
 import ./workshop { Headwind }
 
 // The centimeters from the waist belt up to the shoulder straps, which are level with the hub.
@@ -11,8 +12,6 @@ pub const harness_height = 35.0
 
 // Each ring stands this many centimeters behind the one before it.
 const ring_depth = 2.0
-const socket_milligrams = 5000
-const wire_milligrams_per_cm = 600.0
 
 // In kilograms for each cubic meter, and meters a second squared.
 const air_density = 1.2
@@ -41,110 +40,127 @@ pub fn position(design: Design, ring: Int, radians: F64, radius: F64) -> Positio
 }
 
 // All that a fan is made of, in milligrams.
-pub spec fn materials(design: Design) -> Int {
-  design.frame.grams * 1000
-    + range_list(0, design.rings.size).sum(ring => ring_materials(design, ring))
-    + design.worn_trimmings().sum(trimming => trimming.grams) * 1000
+pub spec fn materials(design: Design, weights: Weights) -> Int {
+  milligrams(:frame(design.frame), weights)
+    + range_list(0, design.rings.size).sum(ring => ring_materials(design, ring, weights))
+    + design.worn_trimmings().sum(trimming => milligrams(:trimming(trimming), weights))
 }
 
-spec fn ring_materials(design: Design, ring: Int) -> Int {
-  wire_materials(design.frame, ring)
-    + layout.ring_sockets(design, ring).sum(socket => socket_materials(socket))
+spec fn ring_materials(design: Design, ring: Int, weights: Weights) -> Int {
+  wire_materials(design.frame, ring, weights)
+    + layout.ring_sockets(design, ring).sum(socket => socket_materials(socket, weights))
 }
 
-// A degree of wire weighs a little over 10.47 mg for each centimeter of its radius.
-spec fn wire_materials(frame: Frame, ring: Int) -> Int {
-  (frame.hub_radius + ring * frame.ring_spacing) * frame.degrees * 1047 / 100
+// A degree of wire is a little over 0.1745 mm long for each centimeter of its radius.
+spec fn wire_materials(frame: Frame, ring: Int, weights: Weights) -> Int {
+  radius = frame.hub_radius + ring * frame.ring_spacing
+  radius * frame.degrees * 1745 * milligrams(:wire, weights) / 10_000_000
 }
 
-spec fn socket_materials(socket: Socket) -> Int {
+spec fn socket_materials(socket: Socket, weights: Weights) -> Int {
   plume = socket.plume
-  5000 + plume.length * plume.feather.milligrams_per_cm + plume.tip.milligrams
+  vane = plume.length * milligrams(:feather(plume.feather), weights)
+  milligrams(:socket, weights)
+    + vane.ceil_div(plume.feather.longest)
+    + milligrams(:tip(plume.tip), weights)
 }
 
-pub fn weight(design: Design) -> Int {
+pub fn weight(design: Design, weights: Weights) -> Int {
   // Nothing is left out.
-  claim result * 1000 >= materials(design)
+  claim result * 1000 >= materials(design, weights)
 
-  solid_parts(design).sum(part => part.grams)
+  solid_parts(design, weights).sum(part => part.grams)
 }
 
 // The pull of the frame, every ring and every trimming, on a dancer who's standing still.
-pub spec fn standing_pull(design: Design) -> Int {
-  frame_part(design.frame).pull
-    + range_list(0, design.rings.size).sum(ring => ring_part(design, ring).pull)
-    + design.worn_trimmings().sum(trimming => trimming_part(trimming).pull)
+pub spec fn standing_pull(design: Design, weights: Weights) -> Int {
+  frame_part(design.frame, weights).pull
+    + range_list(0, design.rings.size).sum(ring => ring_part(design, ring, weights).pull)
+    + design.worn_trimmings().sum(trimming => trimming_part(trimming, weights).pull)
 }
 
 // A fan that pulls forward has no backward pull.
-pub fn backward_pull(design: Design, headwind: Headwind) -> Int {
-  claim result >= standing_pull(design)
-  claim result == max(0, standing_pull(design) + wind_part(design, headwind).pull)
+pub fn backward_pull(design: Design, headwind: Headwind, weights: Weights) -> Int {
+  claim result >= standing_pull(design, weights)
+  claim result == max(0, standing_pull(design, weights) + wind_part(design, headwind).pull)
 
-  max(0, parts(design, headwind).sum(part => part.pull))
+  max(0, parts(design, headwind, weights).sum(part => part.pull))
 }
 
-pub fn parts(design: Design, headwind: Headwind) -> List<Part> {
-  solid_parts(design) + [wind_part(design, headwind)]
+pub fn parts(design: Design, headwind: Headwind, weights: Weights) -> List<Part> {
+  solid_parts(design, weights) + [wind_part(design, headwind)]
 }
 
-fn solid_parts(design: Design) -> List<Part> {
-  claim result.sum(part => part.grams) * 1000 >= materials(design)
-  claim result.sum(part => part.pull) == standing_pull(design)
+fn solid_parts(design: Design, weights: Weights) -> List<Part> {
+  claim result.sum(part => part.grams) * 1000 >= materials(design, weights)
+  claim result.sum(part => part.pull) == standing_pull(design, weights)
 
-  [frame_part(design.frame)] + ring_parts(design) + trimming_parts(design)
+  [frame_part(design.frame, weights)]
+    + ring_parts(design, weights)
+    + trimming_parts(design, weights)
 }
 
-fn frame_part(frame: Frame) -> Part { hanging(:frame, frame.grams, frame.standoff) }
+fn frame_part(frame: Frame, weights: Weights) -> Part {
+  hanging(:frame, milligrams(:frame(frame), weights), frame.standoff)
+}
 
-fn ring_parts(design: Design) -> List<Part> {
+fn ring_parts(design: Design, weights: Weights) -> List<Part> {
   spec rings = range_list(0, design.rings.size)
-  claim result.sum(part => part.grams) * 1000 >= rings.sum(ring => ring_materials(design, ring))
-  claim result.sum(part => part.pull) == rings.sum(ring => ring_part(design, ring).pull)
+  claim result.sum(part => part.grams) * 1000
+    >= rings.sum(ring => ring_materials(design, ring, weights))
+  claim result.sum(part => part.pull) == rings.sum(ring => ring_part(design, ring, weights).pull)
 
   var all = List<Part>()
   for index in 0..design.rings.size {
     invariant all.sum(part => part.grams) * 1000
-      >= range_list(0, index).sum(ring => ring_materials(design, ring))
+      >= range_list(0, index).sum(ring => ring_materials(design, ring, weights))
 
-    all.push(ring_part(design, index))
+    all.push(ring_part(design, index, weights))
   }
 
   all
 }
 
-fn trimming_parts(design: Design) -> List<Part> { design.worn_trimmings().map(trimming_part) }
-
-fn trimming_part(trimming: Trimming) -> Part {
-  hanging(:trimming(trimming), trimming.grams, trimming.behind)
+fn trimming_parts(design: Design, weights: Weights) -> List<Part> {
+  design.worn_trimmings().map(trimming => trimming_part(trimming, weights))
 }
 
-fn hanging(source: Source, grams: Int, behind: Int) -> Part {
-  Part { source, grams, pull: rounded_up(F64(grams * behind) / harness_height) }
+fn trimming_part(trimming: Trimming, weights: Weights) -> Part {
+  hanging(:trimming(trimming), milligrams(:trimming(trimming), weights), trimming.behind)
 }
 
-fn ring_part(design: Design, index: Int) -> Part {
-  claim result.grams * 1000 >= ring_materials(design, index)
+// `mass` is in milligrams.
+fn hanging(source: Source, mass: Int, behind: Int) -> Part {
+  pull = rounded_up(F64(mass * behind) / 1000.0 / harness_height)
+  Part { source, grams: mass.ceil_div(1000), pull }
+}
+
+fn ring_part(design: Design, index: Int, weights: Weights) -> Part {
+  claim result.grams * 1000 >= ring_materials(design, index, weights)
 
   sockets = layout.ring_sockets(design, index)
-  wire = wire_milligrams(design.frame, index)
-  plumes =
-    sockets.sum(it => socket_milligrams + vane_milligrams(it.plume) + it.plume.tip.milligrams)
+  wire = wire_milligrams(design.frame, index, weights)
+  plumes = sockets.sum(socket => mounted_milligrams(socket.plume, weights))
   Part {
     source: :ring(index),
     grams: (wire + plumes).ceil_div(1000),
-    pull: ring_pull(design, index, sockets, wire),
+    pull: ring_pull(design, index, sockets, wire, weights),
   }
 }
 
-fn wire_milligrams(frame: Frame, ring: Int) -> Int {
+fn wire_milligrams(frame: Frame, ring: Int, weights: Weights) -> Int {
   require 0 <= ring < max_rings
-  claim result >= wire_materials(frame, ring)
+  claim result >= wire_materials(frame, ring, weights)
 
-  rounded_up(layout.wire_length(frame, ring) * wire_milligrams_per_cm)
+  rounded_up(layout.wire_length(frame, ring) * (F64(milligrams(:wire, weights)) / 100.0))
 }
 
-fn vane_milligrams(plume: Plume) -> Int { plume.length * plume.feather.milligrams_per_cm }
+// A plume with its socket and its tip.
+fn mounted_milligrams(plume: Plume, weights: Weights) -> Int {
+  longest = milligrams(:feather(plume.feather), weights)
+  vane = (plume.length * longest).ceil_div(plume.feather.longest)
+  milligrams(:socket, weights) + vane + milligrams(:tip(plume.tip), weights)
+}
 
 // An arc balances on its center line, and the longer it is, the nearer that is to the hub.
 fn wire_center(design: Design, ring: Int) -> Position {
@@ -153,13 +169,15 @@ fn wire_center(design: Design, ring: Int) -> Position {
 }
 
 // The ring's wire weighs `wire` milligrams.
-fn ring_pull(design: Design, ring: Int, sockets: [Socket], wire: Int) -> Int {
-  mount = F64(socket_milligrams)
+fn ring_pull(design: Design, ring: Int, sockets: [Socket], wire: Int, weights: Weights) -> Int {
+  mount = F64(milligrams(:socket, weights))
   var moment = F64(wire) * wire_center(design, ring).behind
   for socket in sockets {
     plume = socket.plume
-    vane = F64(vane_milligrams(plume))
-    for (mass, along) in [(mount, 0.0), (vane, 0.5), (F64(plume.tip.milligrams), 1.0)] {
+    longest = milligrams(:feather(plume.feather), weights)
+    vane = F64(plume.length * longest) / F64(plume.feather.longest)
+    tip = F64(milligrams(:tip(plume.tip), weights))
+    for (mass, along) in [(mount, 0.0), (vane, 0.5), (tip, 1.0)] {
       radius = F64(socket.radius) + F64(plume.length) * along
       moment += mass * position(design, ring, socket.radians(), radius).behind
     }

@@ -4,6 +4,7 @@
 import ./catalog { Feather, Frame, Tip, Trimming }
 import ./design { Design }
 import ./layout { Socket }
+import ./weights { Material, Weights }
 
 data FrameFacts { degrees: F64, first_wire: F64, spacing: F64, standoff: F64, grams: F64 }
 
@@ -53,45 +54,63 @@ fn turn(socket: Socket) -> F64 { (F64(socket.angle) / 10.0).to_radians() }
 // How far a ring is behind the wearer's back, level with the hub.
 fn ring_plane(frame: Frame, ring: Int) -> F64 { frame_facts(frame).standoff + F64(ring) * 2.0 }
 
-// A wire weighs 0.6 g a centimeter. This cuts it into pieces of a tenth of a degree.
-fn wire_pieces(design: Design, ring: Int) -> List<Mass> {
+// The grams that the workshop gave, or else the guess.
+fn given(weights: Weights, material: Material, guess: F64) -> F64 {
+  if weights.get(material) is some(hundredths) { F64(hundredths) / 100.0 } else { guess }
+}
+
+// A wire is guessed at 60 g a meter. This cuts it into pieces of a tenth of a degree.
+fn wire_pieces(design: Design, ring: Int, weights: Weights) -> List<Mass> {
   frame = frame_facts(design.frame)
   radius = frame.first_wire + F64(ring) * frame.spacing
+  grams_per_cm = given(weights, :wire, 60.0) / 100.0
   List.filled_by((frame.degrees * 10.0).to_int_clamped(), piece => {
     degrees = (F64(piece) + 0.5) / 10.0 - frame.degrees / 2.0
     slope = degrees.to_radians().cos() * F64(design.lean).to_radians().sin()
     Mass {
-      grams: 0.6 * radius * 0.1.to_radians(),
+      grams: grams_per_cm * radius * 0.1.to_radians(),
       behind: ring_plane(design.frame, ring) + slope * radius,
     }
   })
 }
 
-fn masses(design: Design) -> List<Mass> {
+fn masses(design: Design, weights: Weights) -> List<Mass> {
   frame = frame_facts(design.frame)
-  var all: List<Mass> = [Mass { grams: frame.grams, behind: frame.standoff }]
-  for trimming in Set.of(design.trimmings) { all.push(trimming_mass(trimming)) }
-  for ring in 0..design.rings.size { all.append(wire_pieces(design, ring)) }
+  var all: List<Mass> = [
+    Mass { grams: given(weights, :frame(design.frame), frame.grams), behind: frame.standoff },
+  ]
+  for trimming in Set.of(design.trimmings) {
+    guess = trimming_mass(trimming)
+    all.push(Mass { ..guess, grams: given(weights, :trimming(trimming), guess.grams) })
+  }
+
+  for ring in 0..design.rings.size { all.append(wire_pieces(design, ring, weights)) }
   for socket in layout.sockets(design) {
     (ring, length) = (F64(socket.ring), F64(socket.plume.length))
     root = frame.first_wire + ring * frame.spacing
     plane = ring_plane(design.frame, socket.ring)
     slope = turn(socket).cos() * F64(design.lean).to_radians().sin()
 
-    // A socket weighs 5 g.
-    vane = length * feather_facts(socket.plume.feather).grams_per_cm
-    all.push(Mass { grams: 5.0, behind: plane + slope * root })
+    // A plume weighs its share of the longest, and a socket is guessed at 5 g.
+    (feather, tip) = (socket.plume.feather, socket.plume.tip)
+    facts = feather_facts(feather)
+    vane =
+      given(weights, :feather(feather), facts.longest * facts.grams_per_cm) * length / facts.longest
+    glued = if tip == :bare { 0.0 } else { given(weights, :tip(tip), tip_grams(tip)) }
+    all.push(Mass { grams: given(weights, :socket, 5.0), behind: plane + slope * root })
     all.push(Mass { grams: vane, behind: plane + slope * (root + length / 2.0) })
-    all.push(Mass { grams: tip_grams(socket.plume.tip), behind: plane + slope * (root + length) })
+    all.push(Mass { grams: glued, behind: plane + slope * (root + length) })
   }
 
   all
 }
 
-pub fn weight(design: Design) -> F64 { masses(design).sum(mass => mass.grams) }
+pub fn weight(design: Design, weights: Weights) -> F64 {
+  masses(design, weights).sum(mass => mass.grams)
+}
 
-pub fn still_air_pull(design: Design) -> F64 {
-  masses(design).sum(mass => mass.grams * mass.behind) / 35.0
+pub fn still_air_pull(design: Design, weights: Weights) -> F64 {
+  masses(design, weights).sum(mass => mass.grams * mass.behind) / 35.0
 }
 
 // How far a vane reaches to each side of its quill, at this distance from the hub.

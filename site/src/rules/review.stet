@@ -5,6 +5,7 @@ import ./design { Design }
 import ./gaps { Gap }
 import ./layout { Socket }
 import ./load
+import ./materials { Materials }
 import ./silhouette { Extent }
 import ./workshop { Workshop }
 
@@ -24,6 +25,7 @@ pub type Problem =
 pub type Review {
   pub readonly design: Design,
   pub readonly workshop: Workshop,
+  pub readonly materials: Materials,
   pub readonly sockets: List<Socket>,
   pub readonly order: Order,
   pub readonly weight: Int,
@@ -40,13 +42,17 @@ pub type Review {
       and @weight <= @workshop.weight_limit
       and @pull <= @workshop.pull_limit
   }
-  // Whatever the estimates say, nobody carries more than the limit in the catalog's materials, and
+  // Whatever the estimates say, nobody carries more than the limit by the workshop's weights, and
   // a ready design doesn't rely on the wind to ease its pull.
-  claim if @is_ready { load.materials(@design) <= @workshop.weight_limit * 1000 }
-  claim if @is_ready { load.standing_pull(@design) <= @workshop.pull_limit }
+  claim if @is_ready {
+    load.materials(@design, @materials.weights) <= @workshop.weight_limit * 1000
+  }
+  claim if @is_ready {
+    load.standing_pull(@design, @materials.weights) <= @workshop.pull_limit
+  }
   // Those figures are this design's own, in this workshop's wind.
-  claim @weight == load.weight(@design)
-  claim @pull == load.backward_pull(@design, @workshop.headwind)
+  claim @weight == load.weight(@design, @materials.weights)
+  claim @pull == load.backward_pull(@design, @workshop.headwind, @materials.weights)
   claim @sockets == layout.sockets(@design)
   claim identical(@gaps, gaps.find(@sockets, @workshop.widest_gap))
   claim identical(@extent, silhouette.extent(@sockets))
@@ -73,12 +79,13 @@ spec fn is_crowded(design: Design) -> Bool {
   any index, ring in design.rings { ring.sockets > layout.wire_room(design.frame, index) }
 }
 
-pub fn Review.new(design: Design, workshop: Workshop) -> Review {
+pub fn Review.new(design: Design, workshop: Workshop, materials: Materials) -> Review {
   claim identical(result.design, design) and result.workshop == workshop
+  claim identical(result.materials, materials)
 
   sockets = layout.sockets(design)
-  weight = load.weight(design)
-  pull = load.backward_pull(design, workshop.headwind)
+  weight = load.weight(design, materials.weights)
+  pull = load.backward_pull(design, workshop.headwind, materials.weights)
   bald = gaps.find(sockets, workshop.widest_gap)
   extent = silhouette.extent(sockets)
   formation = avenue.formation(extent, workshop)
@@ -96,6 +103,7 @@ pub fn Review.new(design: Design, workshop: Workshop) -> Review {
   Review {
     design,
     workshop,
+    materials,
     sockets,
     order: bundles.order_for(sockets, workshop),
     weight,

@@ -2,6 +2,7 @@
 import random
 import ./catalog { Dye, Feather, Frame, Tip, Trimming }
 import ./design { Design, Edge, Length, Ring }
+import ./weights { Weights, all_materials }
 
 // An upright half moon with one ring and no trimmings.
 pub fn fan_of(ring: Ring) -> Design {
@@ -60,4 +61,16 @@ pub fn drawn(seed: u32) -> Design {
     lean: lot.below(31),
     trimmings: Trimming.all.filter(_ => lot.below(2) == 0),
   }
+}
+
+// About two thirds of the materials get a weight, of up to three times the guess.
+pub fn drawn_weights(seed: u32) -> Weights {
+  var lot = random.new(seed), weights: Weights = Map()
+  for material in all_materials() {
+    if lot.below(3) > 0 {
+      weights[material] = 1 + lot.below(material.guessed_milligrams() * 3 / 10)
+    }
+  }
+
+  weights
 }

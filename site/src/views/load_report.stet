@@ -35,7 +35,7 @@ pub view LoadReport(review: Review) {
 }
 
 fn rows(review: Review) -> List<Row> {
-  parts = load.parts(review.design, review.workshop.headwind)
+  parts = load.parts(review.design, review.workshop.headwind, review.materials.weights)
   parts.map(part => Row { part: name_of(part.source, review), grams: part.grams, pull: part.pull })
 }
 

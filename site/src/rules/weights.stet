@@ -1,0 +1,48 @@
+// What each material weighs: the workshop's own figure if it has given one, and otherwise a guess.
+import json { Json }
+import ./catalog { Feather, Frame, Tip, Trimming }
+
+// Wire is weighed by the meter, and a feather by its longest plume.
+pub type Material = frame(Frame) | wire | socket | feather(Feather) | tip(Tip) | trimming(Trimming)
+
+pub Material is Json
+
+// From 0.01 to 10,000 grams.
+pub type Centigrams = Int where 1 <= it <= 1_000_000
+pub type Weights = Map<Material, Centigrams>
+
+pub fn all_materials() -> List<Material> {
+  Frame.all.map(it => Material.frame(it))
+    + [Material.wire, Material.socket]
+    + Feather.all.map(it => Material.feather(it))
+    + Tip.all.filter(it => it != :bare).map(it => Material.tip(it))
+    + Trimming.all.map(it => Material.trimming(it))
+}
+
+pub fn Material.guessed_milligrams(self) -> Int {
+  match self {
+    :frame(frame) => frame.grams * 1000
+    :wire => 60_000
+    :socket => 5000
+    :feather(feather) => feather.longest * feather.milligrams_per_cm
+    :tip(tip) => tip.milligrams
+    :trimming(trimming) => trimming.grams * 1000
+  }
+}
+
+pub fn milligrams(material: Material, weights: Weights) -> Int {
+  claim 0 <= result <= 10_000_000
+
+  // A guess is only used where the workshop has given no weight. A bare tip isn't a thing to weigh.
+  claim if material == :tip(:bare) {
+    result == 0
+  } else if weights.get(material) is some(centigrams) {
+    result == centigrams * 10
+  } else {
+    result == material.guessed_milligrams()
+  }
+
+  if material == :tip(:bare) { return 0 }
+  own = weights.get(material) else return material.guessed_milligrams()
+  own * 10
+}
