@@ -54,6 +54,7 @@
 }
 
 .hint { margin: 0; color: var(--muted-foreground); font-size: 0.8rem; }
+.refusal { margin: 0; color: var(--destructive); font-size: 0.85rem; }
 
 .stage {
   display: flex;

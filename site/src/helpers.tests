@@ -27,6 +27,19 @@ pub fn enter(tab: BrowserTab, setting: Str, text: Str) {
   tab.press("enter")
 }
 
+// Unfolds a part of the workshop's materials.
+pub fn unfold(tab: BrowserTab, title: Str) {
+  tab.click("Workshop")
+  heading = css("details:not([open]) summary b", text: title)
+  if tab.is_visible(heading) { tab.click(heading) }
+}
+
+pub fn weigh(tab: BrowserTab, material: Str, grams: Str) {
+  unfold(tab, "Weights")
+  tab.type("Weight of {material}", grams)
+  tab.press("enter")
+}
+
 // In print, the sheet has its verdict and one table of this many rows, none of which is cut off.
 pub fn expect_rows_on_paper(tab: BrowserTab, count: Int) {
   // This is the width of an A4 sheet inside its margins.

@@ -3,7 +3,7 @@ import storage
 import extra/undo
 import ./rules/design { Design }
 import ./rules/examples
-import ./rules/materials
+import ./rules/materials { Materials, blank }
 import ./rules/review { Review }
 import ./rules/shelf
 import ./rules/workshop { Workshop }
@@ -18,6 +18,10 @@ live saved_design =
   storage.slot("design", @old_design.value, area: :unsent, on.outside_change: forget_history())
 
 live saved_workshop = storage.slot("workshop", @old_workshop.value, area: :unsent)
+
+// These have a slot of their own, so that a tab with an earlier version of the page can't drop them
+// as it saves the workshop, and damage to them doesn't cost the limits.
+live saved_materials = storage.slot("materials", blank, area: :unsent)
 live saved_shelf = storage.slot("shelf", List<Design>(), area: :unsent)
 
 pub live is_design_lost =
@@ -38,11 +42,13 @@ pub live workshop: Workshop = if @is_workshop_lost {
   @saved_workshop.value
 }
 
+pub live materials: Materials = @saved_materials.value
 pub live earlier_designs: List<Design> = @saved_shelf.value
-pub live review = Review(@design, @workshop, materials.blank)
+pub live review = Review(@design, @workshop, @materials)
 
 // The verdict and the order are always for the design and the workshop that the editors show.
 tested claim @review.design == @design and @review.workshop == @workshop
+tested claim @review.materials == @materials
 
 var history = undo.History<Design>.new(200)
 var is_adjusting = false
@@ -56,6 +62,13 @@ pub fn change_workshop(make_change: fn(edit Workshop)) {
   var changed = copy @workshop
   make_change(edit changed)
   @saved_workshop.set(changed)
+}
+
+pub fn change_materials(make_change: fn(edit Materials)) {
+  @saved_materials.read_again()
+  var changed = copy @materials
+  make_change(edit changed)
+  @saved_materials.set(changed)
 }
 
 // Undo doesn't outlast a reload, so the design that this replaces goes on the shelf.

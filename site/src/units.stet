@@ -3,7 +3,10 @@
 // This rounds up, so a load that's over a limit never reads as if it were at the limit.
 pub fn kilograms(grams: Int) -> Text { "{(F64(grams.ceil_div(10)) / 100.0).to_fixed(2)} kg" }
 
+pub fn grams(milligrams: Int) -> Text { "{F64(milligrams) / 1000.0} g" }
+
 pub fn meters(centimeters: Int) -> Text { "{(F64(centimeters) / 100.0).to_fixed(2)} m" }
 
 expect kilograms(5000) == "5.00 kg" and kilograms(5001) == "5.01 kg"
+expect grams(3150) == "3.15 g" and grams(1_400_000) == "1400 g"
 expect meters(205) == "2.05 m"

@@ -11,6 +11,17 @@ pub Material is Json
 pub type Centigrams = Int where 1 <= it <= 1_000_000
 pub type Weights = Map<Material, Centigrams>
 
+pub fn Material.label(self) -> Text {
+  match self {
+    :frame(frame) => "{frame.label} frame"
+    :wire => "Wire, a meter"
+    :socket => "Socket"
+    :feather(feather) => "{feather.label}, {feather.longest} cm"
+    :tip(tip) => "{tip.label} tip"
+    :trimming(trimming) => trimming.label
+  }
+}
+
 pub fn all_materials() -> List<Material> {
   Frame.all.map(it => Material.frame(it))
     + [Material.wire, Material.socket]

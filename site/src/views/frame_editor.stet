@@ -1,6 +1,7 @@
 // The choices that apply to the whole fan: its frame, its lean, its symmetry and its trimmings.
 import ../rules/catalog { Frame, Trimming }
 import ../rules/design { max_lean }
+import ../rules/weights { milligrams }
 import ../studio
 import ./plan
 import ./slider { Slider }
@@ -36,7 +37,7 @@ pub view FrameEditor() {
       is_on={studio.design.trimmings.has(trimming)}
       on.switch={studio.change(it => it.set_trimming(trimming, value))}
     >
-      "{trimming.grams} g. {purpose(trimming)}"
+      "{units.grams(milligrams(:trimming(trimming), studio.materials.weights))}. {purpose(trimming)}"
     </Switch>
   }
 }
@@ -50,6 +51,7 @@ table purpose(trimming: Trimming) -> Str {
 
 view FrameButton(frame: Frame) {
   half = F64(frame.degrees).to_radians() / 2.0
+  grams = milligrams(:frame(frame), studio.materials.weights).ceil_div(1000)
 
   <button
     class="plain frame"
@@ -64,7 +66,7 @@ view FrameButton(frame: Frame) {
       }
     </svg>
     <span>
-      <b>{frame.label}</b><small>"{frame.degrees}°, {units.kilograms(frame.grams)}"</small>
+      <b>{frame.label}</b><small>"{frame.degrees}°, {units.kilograms(grams)}"</small>
     </span>
   </button>
 }

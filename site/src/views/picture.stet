@@ -16,7 +16,7 @@ pub view Picture(scene: Scene, label: Str) {
   }
 
   task repaint {
-    restart on scene, studio.design, studio.workshop, @size
+    restart on scene, studio.design, studio.workshop, studio.materials, @size
 
     await next_draw()
     paint(document.element("canvas#picture"), scene)

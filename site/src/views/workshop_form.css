@@ -1,5 +1,1 @@
 .group { display: grid; gap: 0.5rem; }
-.setting { display: flex; align-items: center; justify-content: space-between; }
-.setting .input { flex: 0 0 7.5rem; }
-.setting input { width: 100%; min-width: 0; }
-.refusal { margin: 0; color: var(--destructive); font-size: 0.85rem; }

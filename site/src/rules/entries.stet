@@ -1,0 +1,43 @@
+// Each of the workshop's facts about its materials, as it's typed into a field.
+import ./materials { Materials, blank }
+import ./weights { Centigrams, Material }
+
+type Hundredths = Decimal(2)
+
+pub type Entry = weight(Material)
+
+pub fn Entry.allowed(self) -> Str {
+  match self {
+    :weight(_) => "0.01 to 10000, with up to two decimals"
+  }
+}
+
+// This is empty where the workshop has given nothing.
+pub fn Entry.text_in(self, materials: Materials) -> Text {
+  text: Text? = match self {
+    :weight(material) => materials.weights.get(material).map(it => "{F64(it) / 100.0}")
+  }
+
+  text else ""
+}
+
+// The materials with this entry changed, or none if the text isn't a value that it allows.
+pub fn Entry.applied(self, text: Str, take materials: Materials) -> Materials? {
+  match self {
+    :weight(material) if text.is_blank() => materials.weights.swap_remove(material)
+    :weight(material) => materials.weights[material] = try Centigrams.of(try hundredths_in(text))
+  }
+
+  materials
+}
+
+pub fn Entry.allows(self, text: Str) -> Bool { @applied(text, blank) is not none }
+
+// A third decimal is refused even if it's a zero, since 2.100 may mean two thousand one hundred.
+fn hundredths_in(text: Str) -> Int? {
+  written = text.trim().replace(",", ".")
+  (whole, rest) = written.cut('.')
+  decimals = rest else ""
+  if decimals.size > 2 or not "{whole}{decimals}".bytes.all(it => it.is_digit()) { return none }
+  (try Hundredths.read(written)).units
+}

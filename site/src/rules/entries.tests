@@ -1,0 +1,52 @@
+fn read_back(entry: Entry, text: Str) -> Text? { entry.text_in(try entry.applied(text, blank)) }
+
+test "a weight takes up to two decimals, after a comma or a point" {
+  (typed, shown) = each(
+    ("0.01", "0.01"),
+    ("10000", "10000"),
+    ("10000,00", "10000"),
+    (" 2100 ", "2100"),
+    ("2,1", "2.1"),
+    ("17,99", "17.99"),
+    ("5,", "5"),
+    (",5", "0.5"),
+    ("", ""),
+    ("  ", ""),
+  )
+
+  expect read_back(:weight(:wire), typed) == shown
+}
+
+test "any other weight is refused" {
+  text = each(
+    "2.100",
+    "2,100",
+    "0",
+    "0.00",
+    "0.001",
+    "-5",
+    "10000.01",
+    "1,000.5",
+    "1e3",
+    "+5",
+    ".",
+    "5 g",
+    "NaN",
+    "90000000000000000000",
+  )
+  expect read_back(:weight(:wire), text) is none
+}
+
+// A field puts its earlier text back when a new one is refused.
+test "what a field shows can be typed back, and changes nothing" (
+  entry: Entry,
+  materials: Materials,
+) {
+  expect entry.applied(entry.text_in(materials), materials) == materials
+}
+
+test "an entry leaves the others alone" (entry: Entry, other: Entry, materials: Materials) {
+  changed = entry.applied("7", materials) else panic("every entry allows 7")
+  expect entry.text_in(changed) == "7"
+  if other != entry { expect other.text_in(changed) == other.text_in(materials) }
+}

@@ -1,0 +1,33 @@
+// The workshop's own materials. Each part folds away, since there are many fields.
+import ../rules/weights { all_materials }
+import ../studio
+import ../units { grams }
+import ./field { EntryField }
+
+pub view MaterialsForm() {
+  <div class="materials">
+    <h2>"Your materials"</h2>
+    <Fold title="Weights" status="{studio.materials.weights.size} of {all_materials().size} given">
+      <Weights/>
+    </Fold>
+  </div>
+}
+
+view Fold(title: Str, status: Str, children: view()) {
+  <details name="materials">
+    <summary><b>{title}</b><small>{status}</small></summary>
+    <div class="group">children()</div>
+  </details>
+}
+
+view Weights() {
+  <p class="hint">
+    "A blank means the guess. Weigh a frame without its wires, and each feather's longest plume. "
+    "A shorter one weighs in proportion."
+  </p>
+  for index, material in all_materials() key index {
+    <EntryField entry={:weight(material)} label="Weight of {material.label()}" unit="g">
+      <span>{material.label()}<small>"Guess: {grams(material.guessed_milligrams())}"</small></span>
+    </EntryField>
+  }
+}
