@@ -30,6 +30,9 @@ pub live is_design_lost =
 live is_workshop_lost =
   @saved_workshop.found is none and (@saved_workshop.is_unreadable or @old_workshop.is_unreadable)
 
+// If the browser couldn't save over the damage, the slot's value is still the latest.
+live are_materials_lost = @saved_materials.is_unreadable and not @saved_materials.has_failed
+
 // A save replaces a list that can't be read, perhaps before anyone has seen the notice.
 var has_replaced_lost_shelf = false
 pub live is_shelf_lost = @saved_shelf.is_unreadable or @has_replaced_lost_shelf
@@ -42,7 +45,13 @@ pub live workshop: Workshop = if @is_workshop_lost {
   @saved_workshop.value
 }
 
-pub live materials: Materials = @saved_materials.value
+// What this tab last read may be older than what was damaged, so it has to be confirmed too.
+pub live materials: Materials = if @are_materials_lost {
+  Materials { ..@saved_materials.value, is_stand_in: true }
+} else {
+  @saved_materials.value
+}
+
 pub live earlier_designs: List<Design> = @saved_shelf.value
 pub live review = Review(@design, @workshop, @materials)
 
@@ -67,6 +76,9 @@ pub fn change_workshop(make_change: fn(edit Workshop)) {
 pub fn change_materials(make_change: fn(edit Materials)) {
   @saved_materials.read_again()
   var changed = copy @materials
+
+  // A slot only saves over damage if its value changes, which confirming alone wouldn't do.
+  if @are_materials_lost { @saved_materials.set(changed) }
   make_change(edit changed)
   @saved_materials.set(changed)
 }

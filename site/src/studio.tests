@@ -1,7 +1,7 @@
 import json
 import test_tabs { BrowserTab, css, open_blank_tab, open_tab }
 import ./helpers {
-  earlier_names, enter, open_example, open_with, open_with_two_put_aside, two_tone,
+  earlier_names, enter, open_example, open_with, open_with_two_put_aside, two_tone, weigh,
 }
 import ./rules/settings { Setting }
 import ./rules/workshop { Workshop }
@@ -155,6 +155,80 @@ test "no damage to the saved workshop makes an overweight design ready, even aft
   enter(tab, setting.label, "7")
   tab.reload()
   expect tab.texts(css(".verdict strong")) == ["Not ready", "Not ready"]
+}
+
+const materials_lost = "The saved materials couldn't be read. Check them under Workshop."
+
+test "an earlier workshop keeps its numbers, and a damaged weight holds Firebird back until it's confirmed" {
+  set_time_limit(120s)
+  tab = open_tab("/?show=silhouette")
+  tab.store(
+    :unsent,
+    "workshop",
+    `{"dancers":120,"spare_percent":10,"bundle_size":50,"weight_limit":4500,"pull_limit":5000,"headwind":10,"avenue_width":1300,"clearance":30,"widest_gap":4,"is_stand_in":false}`,
+  )
+  tab.reload()
+  expect tab.is_visible("Plumes for 120 dancers") and tab.is_visible("limit 4.50 kg")
+  expect weight(tab) == "4.07 kg" and tab.is_visible("Ready to make")
+
+  weigh(tab, "Shell frame", "2100")
+  saved = tab.stored(:unsent, "materials") else panic("a weight was given")
+  tab.store(:unsent, "materials", saved.replace("210000", "21x000"))
+  for _ in 0..2 {
+    tab.reload()
+    expect tab.texts(css(".verdict")) == ["Not ready {materials_lost}"]
+  }
+
+  for step in ["Workshop", "These materials are right"] { tab.click(step) }
+  expect tab.is_visible("Ready to make")
+  tab.reload()
+  expect tab.is_visible("Ready to make")
+  expect tab.is_visible("Plumes for 120 dancers") and tab.is_visible("limit 4.50 kg")
+}
+
+test "however the materials are damaged, and whenever that's found, another save doesn't confirm them" {
+  set_time_limit(120s)
+  tab = open_with(two_tone(), "dye")
+  weigh(tab, "Half moon frame", "9000")
+  saved = tab.stored(:unsent, "materials") else panic("a weight was given")
+  damaged = each(
+    saved[..saved.size / 2],
+    "",
+    saved.replace("900000", "0"),
+    saved.replace("900000", "null"),
+    saved.replace("half_moon", "half_mon"),
+    saved.replace("weights", "weighs"),
+  )
+
+  moment = each("at once", "on opening the page", "on saving over it")
+  tab.store(:unsent, "materials", damaged, is_heard: moment == "at once")
+  if moment == "on opening the page" { tab.reload() }
+  if moment != "on saving over it" { expect tab.is_visible(materials_lost) }
+  weigh(tab, "Socket", "4")
+  tab.reload()
+  expect tab.texts(css(".verdict strong")) == ["Not ready", "Not ready"]
+  expect tab.texts(css(".paper .verdict li"))[0] == materials_lost
+}
+
+test "the numbers and the materials are each confirmed on their own" {
+  tab = open_with(examples.firebird)
+  for key in ["workshop", "materials"] { tab.store(:unsent, key, "damaged") }
+  (first, second) = each(("numbers", "materials"), ("materials", "numbers"))
+  for step in ["Workshop", "These {first} are right"] { tab.click(step) }
+  expect tab.is_visible("Not ready")
+  tab.click("These {second} are right")
+  expect tab.is_visible("Ready to make")
+}
+
+test "materials can be given and confirmed while the browser can't save them" {
+  tab = open_with(examples.firebird)
+  tab.store(:unsent, "materials", "damaged")
+  tab.set_storage_full(true)
+  weigh(tab, "Shell frame", "1500")
+  weigh(tab, "Gold medallion", "420")
+  expect tab.is_visible(materials_lost)
+  tab.click("These materials are right")
+  expect weight(tab) == "4.27 kg" and tab.is_visible("Ready to make")
 }
 
 test "a design that can't be read isn't replaced in silence" {

@@ -3,8 +3,12 @@ import json { Json }
 import ./weights { Weights }
 
 // No field has a default, so a save that has lost one can't be read as if it were blank.
-pub data Materials { weights: Weights }
+pub data Materials {
+  weights: Weights,
+  // Whether these replaced saved ones that couldn't be read, and nobody has checked them.
+  is_stand_in: Bool,
+}
 
 pub Materials is Json
 
-pub const blank = Materials { weights: Map() }
+pub const blank = Materials { weights: Map(), is_stand_in: false }

@@ -14,6 +14,7 @@ pub const hub_height = 138.0
 
 pub type Problem =
   | unknown_limits
+  | unknown_materials
   | too_heavy(grams_over: Int)
   | pulls_too_hard(grams_over: Int)
   | bald(gaps: Int)
@@ -39,6 +40,7 @@ pub type Review {
   // A design beyond the workshop's limit for weight or backward pull is never ready.
   claim if @is_ready {
     not @workshop.is_stand_in
+      and not @materials.is_stand_in
       and @weight <= @workshop.weight_limit
       and @pull <= @workshop.pull_limit
   }
@@ -68,6 +70,7 @@ pub type Review {
   // Each of these faults holds a design back, and nothing else does.
   claim @is_ready
     == not (@workshop.is_stand_in
+      or @materials.is_stand_in
       or @weight > @workshop.weight_limit
       or @pull > @workshop.pull_limit
       or @gaps.size > 0
@@ -92,6 +95,7 @@ pub fn Review.new(design: Design, workshop: Workshop, materials: Materials) -> R
 
   var problems = List<Problem>()
   if workshop.is_stand_in { problems.push(:unknown_limits) }
+  if materials.is_stand_in { problems.push(:unknown_materials) }
   if weight > workshop.weight_limit { problems.push(:too_heavy(weight - workshop.weight_limit)) }
   if pull > workshop.pull_limit { problems.push(:pulls_too_hard(pull - workshop.pull_limit)) }
   if not bald.is_empty() { problems.push(:bald(bald.size)) }

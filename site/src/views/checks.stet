@@ -52,6 +52,7 @@ pub view Mark(review: Review) {
 fn described(problem: Problem) -> Text {
   match problem {
     :unknown_limits => "The saved limits couldn't be read. Check the numbers under Workshop."
+    :unknown_materials => "The saved materials couldn't be read. Check them under Workshop."
     :too_heavy(grams) => "It weighs {kilograms(grams)} too much."
     :pulls_too_hard(grams) => "It pulls back {kilograms(grams)} too hard."
     :bald(count) => "It has {count.with_noun("bald gap", "bald gaps")}."

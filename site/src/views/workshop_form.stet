@@ -13,6 +13,17 @@ pub view WorkshopForm() {
       </button>
     </div>
   }
+  if studio.materials.is_stand_in {
+    <div class="group">
+      <p class="refusal">
+        "Your saved weights, bundle sizes, store and prices couldn't be read. "
+        "Check them under Your materials, below, and on the shopping list."
+      </p>
+      <button on.click={studio.change_materials(it => it.is_stand_in = false)}>
+        "These materials are right"
+      </button>
+    </div>
+  }
   <Group title="The group" settings={[:dancers, :spares, :bundle_size]}>
     "Spares are added to each color and size separately."
   </Group>
