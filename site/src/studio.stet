@@ -69,6 +69,9 @@ pub fn change_workshop(make_change: fn(edit Workshop)) {
   // A tab that was frozen hasn't heard what the others saved.
   @saved_workshop.read_again()
   var changed = copy @workshop
+
+  // A slot only saves over damage if its value changes, which confirming alone wouldn't do.
+  if @is_workshop_lost { @saved_workshop.set(changed) }
   make_change(edit changed)
   @saved_workshop.set(changed)
 }
@@ -77,7 +80,7 @@ pub fn change_materials(make_change: fn(edit Materials)) {
   @saved_materials.read_again()
   var changed = copy @materials
 
-  // A slot only saves over damage if its value changes, which confirming alone wouldn't do.
+  // As for the workshop, this makes sure that confirming is saved.
   if @are_materials_lost { @saved_materials.set(changed) }
   make_change(edit changed)
   @saved_materials.set(changed)

@@ -218,6 +218,10 @@ test "the numbers and the materials are each confirmed on their own" {
   expect tab.is_visible("Not ready")
   tab.click("These {second} are right")
   expect tab.is_visible("Ready to make")
+
+  // Nothing but the confirmation has changed, and that has to be saved too.
+  tab.reload()
+  expect tab.is_visible("Ready to make")
 }
 
 test "materials can be given and confirmed while the browser can't save them" {
