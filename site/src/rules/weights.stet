@@ -1,6 +1,7 @@
 // What each material weighs: the workshop's own figure if it has given one, and otherwise a guess.
 import json { Json }
 import ./catalog { Feather, Frame, Tip, Trimming }
+import ./design { Design }
 
 // Wire is weighed by the meter, and a feather by its longest plume.
 pub type Material = frame(Frame) | wire | socket | feather(Feather) | tip(Tip) | trimming(Trimming)
@@ -19,6 +20,17 @@ pub fn Material.label(self) -> Text {
     :feather(feather) => "{feather.label}, {feather.longest} cm"
     :tip(tip) => "{tip.label} tip"
     :trimming(trimming) => trimming.label
+  }
+}
+
+pub fn Material.short_name(self) -> Text {
+  match self {
+    :frame(frame) => "{frame.label.lower_ascii()} frame"
+    :wire => "wire"
+    :socket => "socket"
+    :feather(feather) => feather.name
+    :tip(tip) => tip.name
+    :trimming(trimming) => trimming.name
   }
 }
 
@@ -56,4 +68,23 @@ pub fn milligrams(material: Material, weights: Weights) -> Int {
   if material == :tip(:bare) { return 0 }
   own = weights.get(material) else return material.guessed_milligrams()
   own * 10
+}
+
+// The design's materials whose weights are still guesses.
+pub fn guessed(design: Design, weights: Weights) -> List<Material> {
+  claim every material: Material {
+    result.has(material) == (is_in(material, design) and not weights.has(material))
+  }
+
+  all_materials().filter(material => is_in(material, design) and not weights.has(material))
+}
+
+fn is_in(material: Material, design: Design) -> Bool {
+  match material {
+    :frame(frame) => frame == design.frame
+    :wire | :socket => true
+    :feather(feather) => design.rings.any(ring => ring.feather == feather)
+    :tip(tip) => tip != :bare and design.rings.any(ring => ring.tip == tip)
+    :trimming(trimming) => design.trimmings.has(trimming)
+  }
 }

@@ -3,6 +3,7 @@ import fields
 import extra/data_table { column }
 import ../rules/load { Source }
 import ../rules/review { Review }
+import ./guesses { Guesses }
 import ./picture { Picture }
 
 data Row { part: Text, grams: Int, pull: Int }
@@ -26,6 +27,7 @@ pub view LoadReport(review: Review) {
           }
         }
       </data_table.Table>
+      <Guesses review={review}/>
       <p class="hint">
         "The harness pivots on its belt, so the shoulder straps hold back all that's behind it. "
         "These are estimates, so weigh the first fan before you make the rest."

@@ -4,6 +4,7 @@ import icons { Icon }
 import ../rules/review { Review }
 import ../units { kilograms }
 import ./checks { Verdict }
+import ./guesses { Guesses }
 
 pub view Sheet(title: Str, review: Review, children: view()) {
   <div class="print-bar">
@@ -16,7 +17,7 @@ pub view Sheet(title: Str, review: Review, children: view()) {
       <hgroup><p>{title}</p><h2>{review.design.title()}</h2></hgroup>
       <Verdict review={review}/>
     </header>
-    <Basis review={review}/>
+    <div><Basis review={review}/><Guesses review={review}/></div>
     children()
   </article>
 }
