@@ -1,7 +1,8 @@
 // Turns one fan's sockets into the bundles to dye for the whole group.
 import ./catalog { Dye, Feather }
 import ./layout { Plume, Socket }
-import ./workshop { Workshop }
+import ./materials { Materials }
+import ./workshop { BundleSize, Workshop }
 
 part proofs/bundles
 
@@ -13,7 +14,17 @@ const length_step = 10
 pub data Stock { dye: Dye, feather: Feather, length: Int }
 
 // All the bundles of one stock.
-pub data Lot { stock: Stock, per_fan: Int, for_group: Int, spares: Int, bundles: Int }
+pub data Lot {
+  stock: Stock,
+  per_fan: Int,
+  for_group: Int,
+  spares: Int,
+  bundle_size: BundleSize,
+  bundles: Int,
+}
+
+// The plumes that a lot brings to the bench.
+pub fn Lot.plumes(self) -> Int { @bundles * @bundle_size }
 
 // All the lots that are dyed one color.
 pub data Bath { dye: Dye, lots: List<Lot> }
@@ -25,9 +36,12 @@ pub fn Bath.bundles(self) -> Int {
 }
 
 spec fn bundles_in(all: [Lot]) -> Int { all.sum(lot => lot.bundles) }
+spec fn plumes_in(all: [Lot]) -> Int { all.sum(lot => lot.plumes()) }
 
 // All that's dyed for the group, with its totals.
-pub data Order { baths: List<Bath>, for_group: Int, spares: Int, bundles: Int }
+pub data Order { baths: List<Bath>, for_group: Int, spares: Int, bundles: Int, plumes: Int }
+
+pub fn Order.lots(self) -> List<Lot> { @baths.flat_map(bath => bath.lots) }
 
 pub fn stock_for(plume: Plume) -> Stock {
   claim result.dye == plume.dye and result.feather == plume.feather
@@ -42,17 +56,16 @@ pub fn stock_for(plume: Plume) -> Stock {
   Stock { dye: plume.dye, feather: plume.feather, length }
 }
 
-// Whether these bundles fill that many sockets on every dancer, and leave the workshop's spares.
-pub spec fn covers(bundles: Int, per_fan: Int, workshop: Workshop) -> Bool {
-  bundles * workshop.bundle_size * 100
-    >= per_fan * workshop.dancers * (100 + workshop.spare_percent)
+// Whether these plumes fill that many sockets on every dancer, and leave the workshop's spares.
+pub spec fn covers(plumes: Int, per_fan: Int, workshop: Workshop) -> Bool {
+  plumes * 100 >= per_fan * workshop.dancers * (100 + workshop.spare_percent)
 }
 
-fn lot_for(stock: Stock, per_fan: Int, workshop: Workshop) -> Lot {
-  claim result.stock == stock and result.per_fan == per_fan
+fn lot_for(stock: Stock, per_fan: Int, workshop: Workshop, bundle_size: BundleSize) -> Lot {
+  claim result.stock == stock and result.per_fan == per_fan and result.bundle_size == bundle_size
   claim result.for_group == per_fan * workshop.dancers
-  claim covers(result.bundles, per_fan, workshop)
-  claim not covers(result.bundles - 1, per_fan, workshop)
+  claim covers(result.plumes(), per_fan, workshop)
+  claim not covers(result.plumes() - bundle_size, per_fan, workshop)
 
   for_group = per_fan * workshop.dancers
   spares = (for_group * workshop.spare_percent).ceil_div(100)
@@ -61,11 +74,12 @@ fn lot_for(stock: Stock, per_fan: Int, workshop: Workshop) -> Lot {
     per_fan,
     for_group,
     spares,
-    bundles: (for_group + spares).ceil_div(workshop.bundle_size),
+    bundle_size,
+    bundles: (for_group + spares).ceil_div(bundle_size),
   }
 }
 
-fn lots(sockets: [Socket], workshop: Workshop) -> List<Lot> {
+fn lots(sockets: [Socket], workshop: Workshop, materials: Materials) -> List<Lot> {
   // No socket is forgotten, and nothing is ordered twice.
   claim every socket in sockets {
     any lot in result { lot.stock == stock_for(socket.plume) }
@@ -79,12 +93,12 @@ fn lots(sockets: [Socket], workshop: Workshop) -> List<Lot> {
   claim every lot in result {
     lot.per_fan == sockets.count(socket => stock_for(socket.plume) == lot.stock)
       and lot.for_group == lot.per_fan * workshop.dancers
-      and covers(lot.bundles, lot.per_fan, workshop)
-      and not covers(lot.bundles - 1, lot.per_fan, workshop)
+      and covers(lot.plumes(), lot.per_fan, workshop)
+      and not covers(lot.plumes() - lot.bundle_size, lot.per_fan, workshop)
   }
 
   claim result.sum(lot => lot.for_group) == sockets.size * workshop.dancers
-  claim covers(bundles_in(result), sockets.size, workshop)
+  claim covers(plumes_in(result), sockets.size, workshop)
 
   stocks = stocks_used(sockets)
   var all = List<Lot>()
@@ -93,7 +107,8 @@ fn lots(sockets: [Socket], workshop: Workshop) -> List<Lot> {
     invariant all.sum(lot => lot.per_fan)
       == stocks[..at].sum(done => sockets.count(socket => stock_for(socket.plume) == done))
 
-    all.push(lot_for(stock, sockets.count(socket => stock_for(socket.plume) == stock), workshop))
+    per_fan = sockets.count(socket => stock_for(socket.plume) == stock)
+    all.push(lot_for(stock, per_fan, workshop, materials.bundle_size(stock.feather, workshop)))
   }
 
   proof stocks_add_up(sockets, stocks)
@@ -166,33 +181,35 @@ pub spec fn dresses_the_group(order: Order, sockets: [Socket], workshop: Worksho
     any bath in order.baths {
       bath.dye == socket.plume.dye and any lot in bath.lots {
         lot.stock == stock_for(socket.plume)
-          and covers(lot.bundles, sockets.count(it => stock_for(it.plume) == lot.stock), workshop)
+          and covers(lot.plumes(), sockets.count(it => stock_for(it.plume) == lot.stock), workshop)
       }
     }
   }
 }
 
-pub fn order_for(sockets: [Socket], workshop: Workshop) -> Order {
+pub fn order_for(sockets: [Socket], workshop: Workshop, materials: Materials) -> Order {
   claim dresses_the_group(result, sockets, workshop)
 
-  // No line has a bundle too many.
+  // Each line has its feather's bundle size, and not a bundle too many.
   claim every bath in result.baths {
     every lot in bath.lots {
       lot.per_fan == sockets.count(socket => stock_for(socket.plume) == lot.stock)
-        and not covers(lot.bundles - 1, lot.per_fan, workshop)
+        and lot.bundle_size == materials.bundle_size(lot.stock.feather, workshop)
+        and not covers(lot.plumes() - lot.bundle_size, lot.per_fan, workshop)
     }
   }
 
   // The totals are for the whole fan, and agree with the lines below them.
   claim result.for_group == sockets.size * workshop.dancers
-  claim covers(result.bundles, sockets.size, workshop)
+  claim covers(result.plumes, sockets.size, workshop)
   claim result.bundles == result.baths.sum(bath => bundles_in(bath.lots))
 
-  all = lots(sockets, workshop)
+  all = lots(sockets, workshop, materials)
   Order {
     baths: baths(all),
     for_group: all.sum(lot => lot.for_group),
     spares: all.sum(lot => lot.spares),
     bundles: all.sum(lot => lot.bundles),
+    plumes: all.sum(lot => lot.plumes()),
   }
 }

@@ -1,9 +1,10 @@
 import ./design { Design }
 import ./layout
+import ./materials { blank }
 import ./samples { five_plumes }
 
 fn described(workshop: Workshop) -> List<Text> {
-  lots(layout.sockets(five_plumes()), workshop).map(
+  lots(layout.sockets(five_plumes()), workshop, blank).map(
     lot => "{lot.stock.dye.name} {lot.stock.length}: {lot.for_group}+{lot.spares} in {lot.bundles}"
   )
 }
@@ -20,20 +21,21 @@ test "an exact fit takes no extra bundle, and part of a spare takes a whole one"
 }
 
 test "lots of one color share a bath" {
-  found = baths(lots(layout.sockets(five_plumes()), Workshop {}))
+  found = baths(lots(layout.sockets(five_plumes()), Workshop {}, blank))
   expect found.map(bath => (bath.dye, bath.bundles())) == [(:gold, 6), (:scarlet, 4)]
 }
 
 test "dressing the group from the baths leaves the spares on the shelf" (
   design: Design,
   workshop: Workshop,
+  materials: Materials,
 ) {
   sockets = layout.sockets(design)
   var dyed = Map<Stock, Int>(), used = Map<Stock, Int>()
-  for bath in baths(lots(sockets, workshop)) {
+  for bath in baths(lots(sockets, workshop, materials)) {
     for lot in bath.lots {
       dyed.get_or_insert(Stock { ..lot.stock, dye: bath.dye }, 0) += lot.bundles
-        * workshop.bundle_size
+        * (materials.bundle_sizes.get(lot.stock.feather) else workshop.bundle_size)
     }
   }
 

@@ -1,14 +1,17 @@
 // Each of the workshop's facts about its materials, as it's typed into a field.
+import ./catalog { Feather }
 import ./materials { Materials, blank }
 import ./weights { Centigrams, Material }
+import ./workshop { BundleSize }
 
 type Hundredths = Decimal(2)
 
-pub type Entry = weight(Material)
+pub type Entry = weight(Material) | bundle_size(Feather)
 
 pub fn Entry.allowed(self) -> Str {
   match self {
     :weight(_) => "0.01 to 10000, with up to two decimals"
+    :bundle_size(_) => "a whole number from 1 to 1000"
   }
 }
 
@@ -16,6 +19,7 @@ pub fn Entry.allowed(self) -> Str {
 pub fn Entry.text_in(self, materials: Materials) -> Text {
   text: Text? = match self {
     :weight(material) => materials.weights.get(material).map(it => "{F64(it) / 100.0}")
+    :bundle_size(feather) => materials.bundle_sizes.get(feather).map(it => "{it}")
   }
 
   text else ""
@@ -23,9 +27,12 @@ pub fn Entry.text_in(self, materials: Materials) -> Text {
 
 // The materials with this entry changed, or none if the text isn't a value that it allows.
 pub fn Entry.applied(self, text: Str, take materials: Materials) -> Materials? {
+  whole = text.trim().to_int()
   match self {
     :weight(material) if text.is_blank() => materials.weights.swap_remove(material)
     :weight(material) => materials.weights[material] = try Centigrams.of(try hundredths_in(text))
+    :bundle_size(feather) if text.is_blank() => materials.bundle_sizes.swap_remove(feather)
+    :bundle_size(feather) => materials.bundle_sizes[feather] = try BundleSize.of(try whole)
   }
 
   materials

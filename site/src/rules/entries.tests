@@ -37,6 +37,13 @@ test "any other weight is refused" {
   expect read_back(:weight(:wire), text) is none
 }
 
+test "a bundle holds 1 to 1000 plumes, or is left blank" {
+  for text in ["1", "1000", ""] { expect read_back(:bundle_size(:goose), text) == text }
+  for text in ["0", "1001", "1,000", "2.5", "-1"] {
+    expect read_back(:bundle_size(:goose), text) is none
+  }
+}
+
 // A field puts its earlier text back when a new one is refused.
 test "what a field shows can be typed back, and changes nothing" (
   entry: Entry,

@@ -63,8 +63,8 @@ pub type Review {
   claim avenue.is_just_enough(@formation.width, @extent)
   // The order is for all of those sockets, and covers the whole group plus spares.
   claim dresses_the_group(@order, @sockets, @workshop)
-  claim covers(@order.bundles, @design.rings.sum(ring => ring.sockets), @workshop)
-  claim @order == bundles.order_for(@sockets, @workshop)
+  claim covers(@order.plumes, @design.rings.sum(ring => ring.sockets), @workshop)
+  claim @order == bundles.order_for(@sockets, @workshop, @materials)
   // A design is never held back without a reason to show.
   claim @is_ready == @problems.is_empty()
   // Each of these faults holds a design back, and nothing else does.
@@ -109,7 +109,7 @@ pub fn Review.new(design: Design, workshop: Workshop, materials: Materials) -> R
     workshop,
     materials,
     sockets,
-    order: bundles.order_for(sockets, workshop),
+    order: bundles.order_for(sockets, workshop, materials),
     weight,
     pull,
     gaps: bald,

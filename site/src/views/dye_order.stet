@@ -8,13 +8,16 @@ import ./sheet { Fact, Sheet }
 
 pub view DyeOrder(review: Review) {
   (order, workshop) = (review.order, review.workshop)
+  sizes = Set.of(order.lots().map(lot => lot.bundle_size)).map(size => size)
 
   <Sheet title="Dye order" review={review}>
     <dl>
       <Fact label="Dancers">{workshop.dancers.with_commas()}</Fact>
       <Fact label="Plumes worn">{order.for_group.with_commas()}</Fact>
       <Fact label="Spares, at {workshop.spare_percent}%">{order.spares.with_commas()}</Fact>
-      <Fact label="Bundles of {workshop.bundle_size}">{order.bundles.with_commas()}</Fact>
+      <Fact label={if sizes is [size] { "Bundles of {size}" } else { "Bundles" }}>
+        {order.bundles.with_commas()}
+      </Fact>
     </dl>
     for bath in order.baths key bath.dye { <BathLots bath={bath}/> }
     <p class="hint">
@@ -23,7 +26,7 @@ pub view DyeOrder(review: Review) {
   </Sheet>
 }
 
-data Row { plume: Text, per_fan: Int, for_group: Int, spares: Int, bundles: Int }
+data Row { plume: Text, per_fan: Int, for_group: Int, spares: Int, size: Int, bundles: Int }
 
 pub Row is fields.Fields
 
@@ -33,6 +36,7 @@ fn row_for(lot: Lot) -> Row {
     per_fan: lot.per_fan,
     for_group: lot.for_group,
     spares: lot.spares,
+    size: lot.bundle_size,
     bundles: lot.bundles,
   }
 }
@@ -43,6 +47,7 @@ view BathLots(bath: Bath) {
     column("per_fan", "In a fan", sortable: false),
     column("for_group", "Group", sortable: false),
     column("spares", "Spares", sortable: false),
+    column("size", "Bundle size", sortable: false),
     column("bundles", "Bundles", sortable: false, cell_class: "bundles"),
   ]
   live rows = bath.lots.map(row_for)

@@ -1,6 +1,6 @@
 import json
 import test_tabs { BrowserTab, css }
-import ../helpers { enter, expect_rows_on_paper, open_with }
+import ../helpers { enter, expect_rows_on_paper, open_with, unfold }
 import ../rules/catalog { Dye, Feather }
 import ../rules/design { Design, Ring }
 import ../rules/examples
@@ -15,9 +15,12 @@ test "the order lists each color's bundles for eighty dancers and their spares" 
   expect tab.texts(css(".fact"))
     == ["Dancers 80", "Plumes worn 400", "Spares, at 10% 40", "Bundles of 50 10"]
   expect tab.texts(css("h3")) == ["Gold: 6 bundles", "Scarlet: 4 bundles"]
-  expect tab.texts(css("thead tr"))[0] == "Plume In a fan Group Spares Bundles"
-  expect tab.texts(css("tbody tr"))
-    == ["Ostrich, 40 cm 2 160 16 4", "Ostrich, 60 cm 1 80 8 2", "Ostrich, 50 cm 2 160 16 4"]
+  expect tab.texts(css("thead tr"))[0] == "Plume In a fan Group Spares Bundle size Bundles"
+  expect tab.texts(css("tbody tr")) == [
+    "Ostrich, 40 cm 2 160 16 50 4",
+    "Ostrich, 60 cm 1 80 8 50 2",
+    "Ostrich, 50 cm 2 160 16 50 4",
+  ]
 }
 
 test "the order follows the workshop's numbers, and plumes that were painted by hand" {
@@ -29,7 +32,7 @@ test "the order follows the workshop's numbers, and plumes that were painted by 
   enter(tab, "Spare plumes", "7")
   enter(tab, "Plumes in a bundle", "35")
   expect tab.texts(css("h3")) == ["Gold: 3 bundles", "Scarlet: 3 bundles", "Lime: 2 bundles"]
-  expect tab.texts(css("tbody tr"))[2] == "Ostrich, 60 cm 1 33 3 2"
+  expect tab.texts(css("tbody tr"))[2] == "Ostrich, 60 cm 1 33 3 35 2"
 
   // Each line's spares are rounded up, to 5, 5 and 3.
   expect tab.texts(css(".fact"))
@@ -40,7 +43,7 @@ test "thousands have commas, in the lines and in the headings" {
   tab = open_with(five_plumes(), "dye")
   tab.store(:unsent, "workshop", `{"dancers": 5000, "bundle_size": 1}`)
   expect tab.texts(css("h3, tbody tr"))[..2]
-    == ["Gold: 16,500 bundles", "Ostrich, 40 cm 2 10,000 1,000 11,000"]
+    == ["Gold: 16,500 bundles", "Ostrich, 40 cm 2 10,000 1,000 1 11,000"]
 }
 
 fn lines_under(tab: BrowserTab, dye: Dye) -> List<Text> {
@@ -52,31 +55,55 @@ test "the order has all six rings, and rings of the same plume share a line" {
   expect tab.texts(css(".fact dd")) == ["80", "2,720", "272", "63"]
   expect tab.texts(css("h3, tbody tr")) == [
     "White: 6 bundles",
-    "Goose, 20 cm 3 240 24 6",
+    "Goose, 20 cm 3 240 24 50 6",
     "Gold: 19 bundles",
-    "Rooster, 30 cm 4 320 32 8",
-    "Peacock, 50 cm 6 480 48 11",
+    "Rooster, 30 cm 4 320 32 50 8",
+    "Peacock, 50 cm 6 480 48 50 11",
     "Scarlet: 25 bundles",
-    "Ostrich, 40 cm 14 1,120 112 25",
+    "Ostrich, 40 cm 14 1,120 112 50 25",
     "Black: 13 bundles",
-    "Pheasant, 100 cm 7 560 56 13",
+    "Pheasant, 100 cm 7 560 56 50 13",
   ]
 }
 
 test "Firebird's gold has all six of its lines" {
   expect lines_under(open_with(examples.firebird, "dye"), :gold) == [
-    "Ostrich, 40 cm 6 480 48 11",
-    "Ostrich, 50 cm 13 1,040 104 23",
-    "Pheasant, 70 cm 2 160 16 4",
-    "Pheasant, 80 cm 4 320 32 8",
-    "Pheasant, 90 cm 4 320 32 8",
-    "Pheasant, 100 cm 5 400 40 9",
+    "Ostrich, 40 cm 6 480 48 50 11",
+    "Ostrich, 50 cm 13 1,040 104 50 23",
+    "Pheasant, 70 cm 2 160 16 50 4",
+    "Pheasant, 80 cm 4 320 32 50 8",
+    "Pheasant, 90 cm 4 320 32 50 8",
+    "Pheasant, 100 cm 5 400 40 50 9",
   ]
+}
+
+test "a feather's own bundle size is used for its lines alone, and each line gives its size" {
+  tab = open_with(examples.firebird, "dye")
+  unfold(tab, "Bundle sizes")
+  tab.type("Pheasant plumes in a bundle", "12")
+  tab.reload()
+  expect lines_under(tab, :white) == ["Goose, 30 cm 9 720 72 50 16"]
+  expect lines_under(tab, :gold)[0] == "Ostrich, 40 cm 6 480 48 50 11"
+  expect lines_under(tab, :gold)[5] == "Pheasant, 100 cm 5 400 40 12 37"
+  expect lines_under(tab, :scarlet).has("Pheasant, 80 cm 6 480 48 12 44")
+  expect tab.texts(css(".fact:last-child, .figures > :last-child"))
+    == ["Bundles 338", "Bundles, with spares 338"]
+
+  unfold(tab, "Bundle sizes")
+  tab.type("Pheasant plumes in a bundle", "")
+  expect tab.texts(css(".fact:last-child")) == ["Bundles of 50 178"]
+}
+
+test "the total names a size only if it's the one that every line uses" {
+  tab = open_with(five_plumes(), "dye")
+  unfold(tab, "Bundle sizes")
+  tab.type("Ostrich plumes in a bundle", "100")
+  expect tab.texts(css(".fact:last-child")) == ["Bundles of 100 5"]
 }
 
 test "the longest goose plumes are ordered at 35 cm, since there are none of 40" {
   tab = open_with(Design { ..five_plumes(), rings: [Ring(:goose, 5, 35, 29, [:white])] }, "dye")
-  expect lines_under(tab, :white) == ["Goose, 30 cm 2 160 16 4", "Goose, 35 cm 3 240 24 6"]
+  expect lines_under(tab, :white) == ["Goose, 30 cm 2 160 16 50 4", "Goose, 35 cm 3 240 24 50 6"]
 }
 
 test "a color is printed whole, even with every length of every feather" {
@@ -118,7 +145,7 @@ test "whoever dyes what the sheet says can dress the group, and has the spares l
   for dye in Dye.all {
     for line in lines_under(tab, dye) {
       words = line.words().list()
-      ordered = words[6].replace(",", "").to_int() else panic("a line ends with its bundles")
+      ordered = words[7].replace(",", "").to_int() else panic("a line ends with its bundles")
       needed = worn.swap_remove((dye, words[..3].join(" "))) else panic("nobody wears {line}")
       expect (ordered * workshop.bundle_size - needed) * 100 >= needed * workshop.spare_percent
       total += ordered

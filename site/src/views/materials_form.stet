@@ -1,4 +1,5 @@
 // The workshop's own materials. Each part folds away, since there are many fields.
+import ../rules/catalog { Feather }
 import ../rules/weights { all_materials }
 import ../studio
 import ../units { grams }
@@ -9,6 +10,9 @@ pub view MaterialsForm() {
     <h2>"Your materials"</h2>
     <Fold title="Weights" status="{studio.materials.weights.size} of {all_materials().size} given">
       <Weights/>
+    </Fold>
+    <Fold title="Bundle sizes" status="{studio.materials.bundle_sizes.size} of {Feather.all.size} given">
+      <BundleSizes/>
     </Fold>
   </div>
 }
@@ -28,6 +32,15 @@ view Weights() {
   for index, material in all_materials() key index {
     <EntryField entry={:weight(material)} label="Weight of {material.label()}" unit="g">
       <span>{material.label()}<small>"Guess: {grams(material.guessed_milligrams())}"</small></span>
+    </EntryField>
+  }
+}
+
+view BundleSizes() {
+  <p class="hint">"A blank means the workshop's size, which is {studio.workshop.bundle_size}."</p>
+  for feather in Feather.all {
+    <EntryField entry={:bundle_size(feather)} label="{feather.label} plumes in a bundle" unit="plumes">
+      {feather.label}
     </EntryField>
   }
 }

@@ -3,10 +3,10 @@ part of bundles
 // If each lot covers its own sockets, then together they cover them all.
 proof fn lots_add_up(all: [Lot], workshop: Workshop) {
   require every lot in all {
-    covers(lot.bundles, lot.per_fan, workshop) and lot.for_group == lot.per_fan * workshop.dancers
+    covers(lot.plumes(), lot.per_fan, workshop) and lot.for_group == lot.per_fan * workshop.dancers
   }
 
-  claim covers(bundles_in(all), all.sum(lot => lot.per_fan), workshop)
+  claim covers(plumes_in(all), all.sum(lot => lot.per_fan), workshop)
   claim all.sum(lot => lot.for_group) == all.sum(lot => lot.per_fan) * workshop.dancers
 
   if all.size > 0 { lots_add_up(all[1..], workshop) }
