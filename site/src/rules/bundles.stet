@@ -1,19 +1,14 @@
 // Turns one fan's sockets into the bundles to dye for the whole group.
-import ./catalog { Dye, Feather }
+import ./catalog { Dye, Stock, length_step }
 import ./layout { Plume, Socket }
 import ./materials { Materials }
+import ./store { Pile }
 import ./workshop { BundleSize, Workshop }
 
 part proofs/bundles
 
-// Plumes are sold in lengths that go up by this many centimeters, as far as the feather's longest,
-// and are then cut to size.
-const length_step = 10
-
-// The plumes in a bundle are all alike, and are dyed together.
-pub data Stock { dye: Dye, feather: Feather, length: Int }
-
-// All the bundles of one stock.
+// One line of the order: all the plumes of one stock, whether they're bought or already in the
+// store.
 pub data Lot {
   stock: Stock,
   per_fan: Int,
@@ -21,10 +16,11 @@ pub data Lot {
   spares: Int,
   bundle_size: BundleSize,
   bundles: Int,
+  from_store: List<Pile>,
 }
 
 // The plumes that a lot brings to the bench.
-pub fn Lot.plumes(self) -> Int { @bundles * @bundle_size }
+pub fn Lot.plumes(self) -> Int { @bundles * @bundle_size + store.plumes_in(@from_store) }
 
 // All the lots that are dyed one color.
 pub data Bath { dye: Dye, lots: List<Lot> }
@@ -61,22 +57,57 @@ pub spec fn covers(plumes: Int, per_fan: Int, workshop: Workshop) -> Bool {
   plumes * 100 >= per_fan * workshop.dancers * (100 + workshop.spare_percent)
 }
 
-fn lot_for(stock: Stock, per_fan: Int, workshop: Workshop, bundle_size: BundleSize) -> Lot {
+// Whether a lot only takes stored plumes of its own color and feather that are long enough, and
+// only as many as its bundles leave it short of.
+pub spec fn takes_fairly(lot: Lot, workshop: Workshop) -> Bool {
+  (lot.from_store.is_empty() or not covers(lot.plumes() - 1, lot.per_fan, workshop))
+    and every pile in lot.from_store {
+      pile.stock.dye == lot.stock.dye
+        and pile.stock.feather == lot.stock.feather
+        and pile.stock.length >= lot.stock.length
+    }
+}
+
+// How many stored plumes of one stock these lots count on.
+spec fn promised(stock: Stock, all: [Lot]) -> Int {
+  all.sum(lot => store.count_of(stock, lot.from_store))
+}
+
+fn lot_for(
+  stock: Stock,
+  per_fan: Int,
+  workshop: Workshop,
+  bundle_size: BundleSize,
+  edit left: List<Pile>,
+) -> Lot {
+  require per_fan >= 0
   claim result.stock == stock and result.per_fan == per_fan and result.bundle_size == bundle_size
   claim result.for_group == per_fan * workshop.dancers
   claim covers(result.plumes(), per_fan, workshop)
   claim not covers(result.plumes() - bundle_size, per_fan, workshop)
+  claim takes_fairly(result, workshop)
+
+  // Even all that's left in the store wouldn't save another bundle.
+  claim result.bundles >= 0
+  claim if result.bundles > 0 {
+    not covers(
+      (result.bundles - 1) * bundle_size + store.available(old left, stock),
+      per_fan,
+      workshop,
+    )
+  }
+
+  claim every stored: Stock {
+    store.count_of(stored, left) + store.count_of(stored, result.from_store)
+      == store.count_of(stored, old left)
+  }
 
   for_group = per_fan * workshop.dancers
   spares = (for_group * workshop.spare_percent).ceil_div(100)
-  Lot {
-    stock,
-    per_fan,
-    for_group,
-    spares,
-    bundle_size,
-    bundles: (for_group + spares).ceil_div(bundle_size),
-  }
+  needed = for_group + spares
+  bundles = max(0, needed - store.available(left, stock)).ceil_div(bundle_size)
+  from_store = store.draw(edit left, stock, max(0, needed - bundles * bundle_size))
+  Lot { stock, per_fan, for_group, spares, bundle_size, bundles, from_store }
 }
 
 fn lots(sockets: [Socket], workshop: Workshop, materials: Materials) -> List<Lot> {
@@ -95,20 +126,29 @@ fn lots(sockets: [Socket], workshop: Workshop, materials: Materials) -> List<Lot
       and lot.for_group == lot.per_fan * workshop.dancers
       and covers(lot.plumes(), lot.per_fan, workshop)
       and not covers(lot.plumes() - lot.bundle_size, lot.per_fan, workshop)
+      and lot.bundle_size == materials.bundle_size(lot.stock.feather, workshop)
+      and takes_fairly(lot, workshop)
+  }
+
+  claim every stock: Stock {
+    promised(stock, result) <= (materials.store.get(stock) else 0)
   }
 
   claim result.sum(lot => lot.for_group) == sockets.size * workshop.dancers
   claim covers(plumes_in(result), sockets.size, workshop)
 
-  stocks = stocks_used(sockets)
-  var all = List<Lot>()
+  // Longer lines are served first.
+  stocks = stocks_used(sockets).sorted_by(stock => -stock.length)
+  var all = List<Lot>(), left = store.laid_out(materials.store)
   for at, stock in stocks {
     invariant all.map(lot => lot.stock) == stocks[..at]
     invariant all.sum(lot => lot.per_fan)
       == stocks[..at].sum(done => sockets.count(socket => stock_for(socket.plume) == done))
 
     per_fan = sockets.count(socket => stock_for(socket.plume) == stock)
-    all.push(lot_for(stock, per_fan, workshop, materials.bundle_size(stock.feather, workshop)))
+    all.push(
+      lot_for(stock, per_fan, workshop, materials.bundle_size(stock.feather, workshop), edit left)
+    )
   }
 
   proof stocks_add_up(sockets, stocks)
@@ -174,7 +214,7 @@ fn bath_of(dye: Dye, all: [Lot]) -> Bath {
   Bath { dye, lots: alike.sorted_by(lot => (Int(lot.stock.feather), lot.stock.length)) }
 }
 
-// Whether every socket has a line under its own color, with enough bundles for all the sockets that
+// Whether every socket has a line under its own color, with enough plumes for all the sockets that
 // share it on every dancer, and for their spares.
 pub spec fn dresses_the_group(order: Order, sockets: [Socket], workshop: Workshop) -> Bool {
   every socket in sockets {
@@ -187,8 +227,19 @@ pub spec fn dresses_the_group(order: Order, sockets: [Socket], workshop: Worksho
   }
 }
 
+// Whether no stored plume is promised twice, or to a line that it can't serve.
+pub spec fn keeps_to_the_store(order: Order, workshop: Workshop, materials: Materials) -> Bool {
+  (every bath in order.baths {
+    every lot in bath.lots { takes_fairly(lot, workshop) }
+  })
+    and every stock: Stock {
+      order.baths.sum(bath => promised(stock, bath.lots)) <= (materials.store.get(stock) else 0)
+    }
+}
+
 pub fn order_for(sockets: [Socket], workshop: Workshop, materials: Materials) -> Order {
   claim dresses_the_group(result, sockets, workshop)
+  claim keeps_to_the_store(result, workshop, materials)
 
   // Each line has its feather's bundle size, and not a bundle too many.
   claim every bath in result.baths {

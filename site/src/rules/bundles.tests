@@ -1,12 +1,16 @@
+import ./catalog { Feather }
 import ./design { Design }
+import ./examples
 import ./layout
 import ./materials { blank }
-import ./samples { five_plumes }
+import ./samples { drawn, drawn_store, five_plumes }
 
 fn described(workshop: Workshop) -> List<Text> {
-  lots(layout.sockets(five_plumes()), workshop, blank).map(
-    lot => "{lot.stock.dye.name} {lot.stock.length}: {lot.for_group}+{lot.spares} in {lot.bundles}"
-  )
+  lots(layout.sockets(five_plumes()), workshop, blank)
+    .sorted_by(lot => lot.stock.length)
+    .map(
+      lot => "{lot.stock.dye.name} {lot.stock.length}: {lot.for_group}+{lot.spares} in {lot.bundles}"
+    )
 }
 
 test "the center plume is ordered once for each dancer, and the others twice" {
@@ -36,6 +40,7 @@ test "dressing the group from the baths leaves the spares on the shelf" (
     for lot in bath.lots {
       dyed.get_or_insert(Stock { ..lot.stock, dye: bath.dye }, 0) += lot.bundles
         * (materials.bundle_sizes.get(lot.stock.feather) else workshop.bundle_size)
+      for pile in lot.from_store { dyed.get_or_insert(lot.stock, 0) += pile.count }
     }
   }
 
@@ -47,5 +52,90 @@ test "dressing the group from the baths leaves the spares on the shelf" (
   for stock, taken in used {
     left = (dyed.get(stock) else 0) - taken
     expect left * 100 >= taken * workshop.spare_percent
+  }
+}
+
+fn firebird_from(piles: [(Dye, Feather, Int, store.Count)]) -> Order {
+  stored = Map.of(piles, ((dye, feather, length, count)) => (Stock { dye, feather, length }, count))
+  order_for(layout.sockets(examples.firebird), Workshop {}, Materials { ..blank, store: stored })
+}
+
+// Each line's length and bundles, and the length and count of each pile that it takes.
+fn served(order: Order, dye: Dye, feather: Feather) -> List<(Int, Int, List<(Int, Int)>)> {
+  order.lots()
+    .filter(lot => lot.stock.dye == dye and lot.stock.feather == feather)
+    .map(
+      lot => (lot.stock.length, lot.bundles, lot.from_store.map(it => (it.stock.length, it.count)))
+    )
+}
+
+test "longer lines are served first, and take only what their bundles leave them short of" {
+  order = firebird_from([
+    (:gold, :pheasant, 110, 500), (:gold, :pheasant, 80, 60), (:gold, :pheasant, 60, 900),
+  ])
+  expect served(order, :gold, :pheasant)
+    == [(70, 4, []), (80, 6, [(80, 52)]), (90, 6, [(110, 52)]), (100, 0, [(110, 440)])]
+  expect served(order, :scarlet, :pheasant) == served(firebird_from([]), :scarlet, :pheasant)
+  expect order.bundles == 165
+}
+
+test "stored plumes are left alone unless they save a bundle" {
+  unused = firebird_from([(:white, :ostrich, 70, 1000), (:violet, :ostrich, 60, 27)])
+  expect unused == firebird_from([]) and unused.bundles == 178
+
+  used = firebird_from([(:white, :ostrich, 70, 1000), (:violet, :ostrich, 60, 28)])
+  expect served(used, :violet, :ostrich) == [(60, 10, [(60, 28)])] and used.bundles == 177
+}
+
+test "a line takes the shortest plumes first, whichever were stored first" {
+  order = firebird_from([
+    (:violet, :ostrich, 80, 20), (:violet, :ostrich, 60, 5), (:violet, :ostrich, 70, 10),
+  ])
+  expect served(order, :violet, :ostrich) == [(60, 10, [(60, 5), (70, 10), (80, 13)])]
+}
+
+// This plain model follows the rule's words, a bundle and a plume at a time.
+test "each line is served as it would be by hand" (seed: u32) {
+  set_time_limit(120s)
+  (design, stored) = (drawn(seed), drawn_store(seed, 60))
+  workshop = Workshop { dancers: 1 + Int(seed) % 23, spare_percent: Int(seed) % 31, bundle_size: 7 }
+  materials = Materials {
+    ..blank,
+    store: stored,
+    bundle_sizes: Map.of_pairs([(:ostrich, 1), (:pheasant, 24)]),
+  }
+
+  sockets = layout.sockets(design)
+  var left = Map.of(stored.keys(), stock => (stock, Int(stored[stock])))
+  for lot in order_for(sockets, workshop, materials).lots().sorted_by(lot => -lot.stock.length) {
+    line = lot.stock
+    worn = sockets.count(socket => stock_for(socket.plume) == line) * workshop.dancers
+    size = match line.feather {
+      :ostrich => 1
+      :pheasant => 24
+      else => 7
+    }
+
+    usable = left.keys()
+      .filter(it => it.dye == line.dye and it.feather == line.feather and it.length >= line.length)
+      .sorted_by(it => it.length)
+
+    var needed = worn, bundles = 0, taken = List<Pile>()
+    while (needed - worn) * 100 < worn * workshop.spare_percent { needed += 1 }
+    while bundles * size + usable.sum(it => left[it]) < needed { bundles += 1 }
+
+    var in_hand = bundles * size
+    for stock in usable {
+      var count = 0
+      while in_hand < needed and left[stock] > 0 {
+        left[stock] -= 1
+        in_hand += 1
+        count += 1
+      }
+
+      if count > 0 { taken.push(Pile { stock, count }) }
+    }
+
+    expect (lot.bundles, lot.from_store) == (bundles, taken)
   }
 }

@@ -58,8 +58,27 @@ pub table Dye | label: Str   | color: Literal {
   black       | "Black"      | "#26222c"
 }
 
+// Plumes are sold in lengths that go up by this many centimeters, as far as the feather's longest,
+// and are then cut to size.
+pub const length_step = 10
+
+pub fn Feather.is_sold_in(self, length: Int) -> Bool {
+  @shortest <= length <= @longest and (length % length_step == 0 or length == @longest)
+}
+
+pub fn Feather.sold_lengths(self) -> List<Int> {
+  List.filled_by(@longest + 1, length => length).filter(length => @is_sold_in(length))
+}
+
+// The plumes in a bundle are all alike, and are dyed together.
+pub data Stock { dye: Dye, feather: Feather, length: Int } where feather.is_sold_in(length)
+
+pub Stock is Json
 pub Frame is Json
 pub Feather is Json
 pub Tip is Json
 pub Trimming is Json
 pub Dye is Json
+
+expect Feather.goose.sold_lengths() == [20, 30, 35]
+expect Feather.ostrich.sold_lengths() == [40, 50, 60, 70, 80]

@@ -1,6 +1,7 @@
 // What the workshop knows of its own materials. Like its numbers, this is the same for any design.
 import json { Json }
 import ./catalog { Feather }
+import ./store { Store }
 import ./weights { Weights }
 import ./workshop { BundleSize, Workshop }
 
@@ -8,13 +9,14 @@ import ./workshop { BundleSize, Workshop }
 pub data Materials {
   weights: Weights,
   bundle_sizes: Map<Feather, BundleSize>,
+  store: Store,
   // Whether these replaced saved ones that couldn't be read, and nobody has checked them.
   is_stand_in: Bool,
 }
 
 pub Materials is Json
 
-pub const blank = Materials { weights: Map(), bundle_sizes: Map(), is_stand_in: false }
+pub const blank = Materials { weights: Map(), bundle_sizes: Map(), store: Map(), is_stand_in: false }
 
 pub fn Materials.bundle_size(self, feather: Feather, workshop: Workshop) -> BundleSize {
   claim result == if @bundle_sizes.has(feather) { @bundle_sizes[feather] } else { workshop.bundle_size }

@@ -1,6 +1,6 @@
 // Judges whether a design is ready to be made.
 import ./avenue { Formation }
-import ./bundles { Order, covers, dresses_the_group }
+import ./bundles { Order, covers, dresses_the_group, keeps_to_the_store }
 import ./design { Design }
 import ./gaps { Gap }
 import ./layout { Socket }
@@ -64,6 +64,7 @@ pub type Review {
   // The order is for all of those sockets, and covers the whole group plus spares.
   claim dresses_the_group(@order, @sockets, @workshop)
   claim covers(@order.plumes, @design.rings.sum(ring => ring.sockets), @workshop)
+  claim keeps_to_the_store(@order, @workshop, @materials)
   claim @order == bundles.order_for(@sockets, @workshop, @materials)
   // A design is never held back without a reason to show.
   claim @is_ready == @problems.is_empty()

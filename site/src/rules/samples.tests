@@ -1,7 +1,8 @@
 // Small designs whose figures can be worked out by hand, and full-sized ones that are drawn by lot.
 import random
-import ./catalog { Dye, Feather, Frame, Tip, Trimming }
+import ./catalog { Dye, Feather, Frame, Stock, Tip, Trimming }
 import ./design { Design, Edge, Length, Ring }
+import ./store { Count, Store }
 import ./weights { Weights, all_materials }
 
 // An upright half moon with one ring and no trimmings.
@@ -73,4 +74,15 @@ pub fn drawn_weights(seed: u32) -> Weights {
   }
 
   weights
+}
+
+// About half of all the stocks, in no order, each with up to `most` plumes.
+pub fn drawn_store(seed: u32, most: Count) -> Store {
+  var lot = random.new(seed), stocks = every_stock()
+  lot.shuffle(edit stocks)
+  Map.of(stocks[..stocks.size / 2], stock => (stock, Count(1 + lot.below(most))))
+}
+
+pub fn every_stock() -> List<Stock> {
+  Dye.all.flat_map(dye => Feather.all.flat_map(feather => feather.sold_lengths().map(length => Stock { dye, feather, length })))
 }
