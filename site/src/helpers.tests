@@ -40,6 +40,15 @@ pub fn weigh(tab: BrowserTab, material: Str, grams: Str) {
   tab.press("enter")
 }
 
+pub fn add_to_store(tab: BrowserTab, color: Str, feather: Str, length: Int, count: Str) {
+  unfold(tab, "The store")
+  tab.type("Stored color", color)
+  tab.type("Stored feather", feather)
+  tab.type("Stored length", "{length} cm")
+  tab.type("Stored count", count)
+  tab.click(css("details[open] form button"))
+}
+
 // In print, the sheet has its verdict and one table of this many rows, none of which is cut off.
 pub fn expect_rows_on_paper(tab: BrowserTab, count: Int) {
   // This is the width of an A4 sheet inside its margins.

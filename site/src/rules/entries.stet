@@ -1,17 +1,19 @@
 // Each of the workshop's facts about its materials, as it's typed into a field.
-import ./catalog { Feather }
+import ./catalog { Feather, Stock }
 import ./materials { Materials, blank }
+import ./store { Count }
 import ./weights { Centigrams, Material }
 import ./workshop { BundleSize }
 
 type Hundredths = Decimal(2)
 
-pub type Entry = weight(Material) | bundle_size(Feather)
+pub type Entry = weight(Material) | bundle_size(Feather) | stored(Stock)
 
 pub fn Entry.allowed(self) -> Str {
   match self {
     :weight(_) => "0.01 to 10000, with up to two decimals"
     :bundle_size(_) => "a whole number from 1 to 1000"
+    :stored(_) => "a whole number from 1 to 1000000"
   }
 }
 
@@ -20,6 +22,7 @@ pub fn Entry.text_in(self, materials: Materials) -> Text {
   text: Text? = match self {
     :weight(material) => materials.weights.get(material).map(it => "{F64(it) / 100.0}")
     :bundle_size(feather) => materials.bundle_sizes.get(feather).map(it => "{it}")
+    :stored(stock) => materials.store.get(stock).map(it => "{it}")
   }
 
   text else ""
@@ -33,6 +36,7 @@ pub fn Entry.applied(self, text: Str, take materials: Materials) -> Materials? {
     :weight(material) => materials.weights[material] = try Centigrams.of(try hundredths_in(text))
     :bundle_size(feather) if text.is_blank() => materials.bundle_sizes.swap_remove(feather)
     :bundle_size(feather) => materials.bundle_sizes[feather] = try BundleSize.of(try whole)
+    :stored(stock) => materials.store[stock] = try Count.of(try whole)
   }
 
   materials

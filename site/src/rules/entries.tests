@@ -44,11 +44,19 @@ test "a bundle holds 1 to 1000 plumes, or is left blank" {
   }
 }
 
+test "a stored count is 1 to 1000000, and can't be blank" {
+  entry = Entry.stored(Stock { dye: :gold, feather: :goose, length: 35 })
+  for text in ["1", "1000000"] { expect read_back(entry, text) == text }
+  for text in ["", "0", "1000001", "1,000", "1.000", "-1"] { expect read_back(entry, text) is none }
+}
+
 // A field puts its earlier text back when a new one is refused.
 test "what a field shows can be typed back, and changes nothing" (
   entry: Entry,
   materials: Materials,
 ) {
+  // A stock that isn't in the store has no field.
+  if entry is :stored(stock) and not materials.store.has(stock) { return }
   expect entry.applied(entry.text_in(materials), materials) == materials
 }
 

@@ -58,7 +58,7 @@ pub view Field(
   }
 }
 
-pub view EntryField(entry: Entry, label: Str, unit: Str, children: view()) {
+pub view EntryField(entry: Entry, label: Str, unit: Str, children: view() = view() {}) {
   <Field
     label={label}
     unit={unit}

@@ -4,6 +4,7 @@ import ../rules/weights { all_materials }
 import ../studio
 import ../units { grams }
 import ./field { EntryField }
+import ./store_form { StoreForm }
 
 pub view MaterialsForm() {
   <div class="materials">
@@ -13,6 +14,9 @@ pub view MaterialsForm() {
     </Fold>
     <Fold title="Bundle sizes" status="{studio.materials.bundle_sizes.size} of {Feather.all.size} given">
       <BundleSizes/>
+    </Fold>
+    <Fold title="The store" status={studio.materials.store.values().sum(it => Int(it)).with_noun("plume", "plumes")}>
+      <StoreForm/>
     </Fold>
   </div>
 }
