@@ -3,30 +3,44 @@ import fields
 import extra/data_table { Query, column }
 import ../rules/bundles { Bath, Lot }
 import ../rules/review { Review }
+import ../rules/store
 import ./dyes { Swatch }
 import ./sheet { Fact, Sheet }
 
 pub view DyeOrder(review: Review) {
   (order, workshop) = (review.order, review.workshop)
   sizes = Set.of(order.lots().map(lot => lot.bundle_size)).map(size => size)
+  stored = order.lots().sum(lot => store.plumes_in(lot.from_store))
 
   <Sheet title="Dye order" review={review}>
     <dl>
       <Fact label="Dancers">{workshop.dancers.with_commas()}</Fact>
       <Fact label="Plumes worn">{order.for_group.with_commas()}</Fact>
       <Fact label="Spares, at {workshop.spare_percent}%">{order.spares.with_commas()}</Fact>
+      if stored > 0 { <Fact label="From the store">{stored.with_commas()}</Fact> }
       <Fact label={if sizes is [size] { "Bundles of {size}" } else { "Bundles" }}>
         {order.bundles.with_commas()}
       </Fact>
     </dl>
-    for bath in order.baths key bath.dye { <BathLots bath={bath}/> }
+    for bath in order.baths key bath.dye { <BathLots bath={bath} shows_store={stored > 0}/> }
     <p class="hint">
       "A bundle has one feather in one length, so each line is rounded up to whole bundles."
+      if stored > 0 {
+        " Stored plumes are already dyed, and longer ones are cut to size."
+      }
     </p>
   </Sheet>
 }
 
-data Row { plume: Text, per_fan: Int, for_group: Int, spares: Int, size: Int, bundles: Int }
+data Row {
+  plume: Text,
+  per_fan: Int,
+  for_group: Int,
+  spares: Int,
+  stored: List<Text>,
+  size: Int,
+  bundles: Int,
+}
 
 pub Row is fields.Fields
 
@@ -36,20 +50,22 @@ fn row_for(lot: Lot) -> Row {
     per_fan: lot.per_fan,
     for_group: lot.for_group,
     spares: lot.spares,
+    stored: lot.from_store.map(pile => "{pile.count.with_commas()} of {pile.stock.length} cm"),
     size: lot.bundle_size,
     bundles: lot.bundles,
   }
 }
 
-view BathLots(bath: Bath) {
+view BathLots(bath: Bath, shows_store: Bool) {
   live columns = [
     column("plume", "Plume", sortable: false, cell_class: "wrap"),
     column("per_fan", "In a fan", sortable: false),
     column("for_group", "Group", sortable: false),
     column("spares", "Spares", sortable: false),
+    column("store", "From the store", numeric: true, has_data: false),
     column("size", "Bundle size", sortable: false),
     column("bundles", "Bundles", sortable: false, cell_class: "bundles"),
-  ]
+  ].filter(it => shows_store or it.field != "store")
   live rows = bath.lots.map(row_for)
   live table = data_table.table(@rows, row => row.plume, @columns, Query { page_size: @rows.size })
 
@@ -62,6 +78,10 @@ view BathLots(bath: Bath) {
       view cell(row, field) {
         match field {
           "plume" => "{row.plume}"
+          "store" => {
+            if row.stored.is_empty() { "0" }
+            for pile in row.stored { <div>{pile}</div> }
+          }
           else => "{@table.cell_text(row, field).with_commas()}"
         }
       }

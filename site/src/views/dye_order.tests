@@ -1,6 +1,6 @@
 import json
 import test_tabs { BrowserTab, css }
-import ../helpers { enter, expect_rows_on_paper, open_with, unfold }
+import ../helpers { add_to_store, enter, expect_rows_on_paper, open_with, unfold }
 import ../rules/catalog { Dye, Feather }
 import ../rules/design { Design, Ring }
 import ../rules/examples
@@ -99,6 +99,43 @@ test "the total names a size only if it's the one that every line uses" {
   unfold(tab, "Bundle sizes")
   tab.type("Ostrich plumes in a bundle", "100")
   expect tab.texts(css(".fact:last-child")) == ["Bundles of 100 5"]
+}
+
+test "each line shows what it takes from the store, and looking uses nothing up" {
+  set_time_limit(120s)
+  tab = open_with(examples.firebird, "dye")
+  scarlet = lines_under(tab, :scarlet)
+  for (length, count) in [(110, "500"), (80, "60"), (60, "900")] {
+    add_to_store(tab, "Gold", "Pheasant", length, count)
+  }
+
+  for _ in 0..2 {
+    expect tab.texts(css(".paper thead tr"))[0]
+      == "Plume In a fan Group Spares From the store Bundle size Bundles"
+    expect lines_under(tab, :gold)[2..] == [
+      "Pheasant, 70 cm 2 160 16 0 50 4",
+      "Pheasant, 80 cm 4 320 32 52 of 80 cm 50 6",
+      "Pheasant, 90 cm 4 320 32 52 of 110 cm 50 6",
+      "Pheasant, 100 cm 5 400 40 440 of 110 cm 50 0",
+    ]
+    expect lines_under(tab, :scarlet).map(line => line.replace(" 0 50 ", " 50 ")) == scarlet
+    expect tab.is_visible("Gold: 50 bundles")
+    expect tab.texts(css(".fact"))[3..] == ["From the store 544", "Bundles of 50 165"]
+
+    tab.click("Print the dye order")
+    tab.reload()
+    unfold(tab, "The store")
+    expect [110, 80, 60].map(length => tab.value("Count of Gold pheasant, {length} cm"))
+      == ["500", "60", "900"]
+  }
+}
+
+test "a color that comes wholly from the store stays listed, with each length that it takes" {
+  tab = open_with(examples.firebird, "dye")
+  add_to_store(tab, "Violet", "Ostrich", 80, "2000")
+  add_to_store(tab, "Violet", "Ostrich", 60, "28")
+  expect tab.is_visible("Violet: 0 bundles")
+  expect lines_under(tab, :violet) == ["Ostrich, 60 cm 6 480 48 28 of 60 cm 500 of 80 cm 50 0"]
 }
 
 test "the longest goose plumes are ordered at 35 cm, since there are none of 40" {
