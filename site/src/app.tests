@@ -51,6 +51,7 @@ test "the largest design, for the largest group, opens in every view" {
   tab.set_frame_rate(2)
   tab.store(:unsent, "workshop", `{"dancers": 5000, "spare_percent": 100, "bundle_size": 1}`)
   for showing in Showing.all { tab.click(showing.label) }
+  tab.click("Dye order")
   expect tab.texts(css(".fact dd")) == ["5,000", "1,830,000", "1,830,000", "3,660,000"]
 
   // That's 1,700 g of frame, 1,750 g of trimmings, 712.5 g of wire and 366 sockets of 27.6 g.

@@ -73,6 +73,15 @@ pub fn Feather.sold_lengths(self) -> List<Int> {
 // The plumes in a bundle are all alike, and are dyed together.
 pub data Stock { dye: Dye, feather: Feather, length: Int } where feather.is_sold_in(length)
 
+// Something that's bought. Plumes are dyed afterward, so their color doesn't matter.
+pub type Item =
+  | plume(feather: Feather, length: Int)
+  | tip(Tip)
+  | socket
+  | wire
+  | frame(Frame)
+  | trimming(Trimming)
+
 pub Stock is Json
 pub Frame is Json
 pub Feather is Json

@@ -50,11 +50,11 @@ test "a fan that weighs half the limit fills its gauge halfway to the mark" {
   expect (2.0 * level.width).is_near(mark.x - level.x, 1.0)
 }
 
-test "a design with every fault has them all listed, on the screen and on both sheets" {
+test "a design with every fault has them all listed, on the screen and on every sheet" {
   long = Ring(:pheasant, 5, 130, 130, [:white])
   var design = Design { ..fan_of(long), frame: :sunburst, rings: List.filled(6, long) }
   design.rings[0].sockets = 61
-  tab = open_with(design, each("card", "dye"))
+  tab = open_with(design, each("card", "dye", "shopping"))
   tab.store(
     :unsent,
     "workshop",

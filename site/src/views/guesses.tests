@@ -7,7 +7,7 @@ with test_tabs
 
 test "the Load view and the sheets name Firebird's guesses, which don't hold it back" {
   set_time_limit(120s)
-  tab = open_with(examples.firebird, each("load", "card", "dye"))
+  tab = open_with(examples.firebird, each("load", "card", "dye", "shopping"))
   expect tab.texts(css(".guesses")) == [
     "9 weights are still guesses: shell frame, wire, socket, goose, ostrich, pheasant, crystal, medallion and collar.",
   ]

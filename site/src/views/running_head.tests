@@ -6,7 +6,7 @@ with test_tabs
 
 // test/printed_pages.py checks that it's on every page.
 test "the running head is only on paper, and follows the name and the verdict" {
-  tab = open_with(examples.firebird, each("card", "dye"))
+  tab = open_with(examples.firebird, each("card", "dye", "shopping"))
   head = css(".running-head")
   expect not tab.is_visible(head)
   tab.type("Design name", "Toucan")

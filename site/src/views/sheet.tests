@@ -4,8 +4,8 @@ import ../rules/examples
 
 with test_tabs
 
-test "both sheets give the loads, their limits and the wind that the verdict rests on" {
-  tab = open_with(examples.firebird, each("card", "dye"))
+test "every sheet gives the loads, their limits and the wind that the verdict rests on" {
+  tab = open_with(examples.firebird, each("card", "dye", "shopping"))
   basis = css(".paper .basis > *")
   expect tab.texts(css(".paper .verdict")) == ["Ready to make"]
   expect tab.texts(basis) == [

@@ -7,6 +7,7 @@ import ./dye_order { DyeOrder }
 import ./fitting { Fitting }
 import ./load_report { LoadReport }
 import ./flat_view { FlatView }
+import ./shopping_list { ShoppingList }
 
 pub table Showing | label: Str {
   dancer          | "Dancer"
@@ -15,6 +16,7 @@ pub table Showing | label: Str {
   avenue          | "Avenue"
   card            | "Assembly card"
   dye             | "Dye order"
+  shopping | "Shopping list"
 }
 
 pub view Stage(edit showing: Showing) {
@@ -37,6 +39,7 @@ pub view Stage(edit showing: Showing) {
         :avenue => <AvenueReport review={studio.review}/>
         :card => <AssemblyCard review={studio.review}/>
         :dye => <DyeOrder review={studio.review}/>
+        :shopping => <ShoppingList review={studio.review}/>
       }
     </tabs.Panel>
   </section>

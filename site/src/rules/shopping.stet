@@ -1,0 +1,54 @@
+// What has to be bought for the whole group.
+import ./bundles { Lot }
+import ./catalog { Feather, Item, Tip }
+import ./layout
+import ./review { Review }
+
+// `count` is in bundles for plumes, in meters for wire, and otherwise in pieces. `size` is the
+// plumes in a bundle, or else 1.
+pub data Line { item: Item, count: Int, size: Int = 1 }
+
+pub fn lines(review: Review) -> List<Line> {
+  claim every line in result { line.count > 0 }
+
+  (design, dancers) = (review.design, review.workshop.dancers)
+  lots = review.order.lots()
+  var all = List<Line>()
+  for feather in Feather.all {
+    for length in feather.sold_lengths() { all.push(plume_line(feather, length, lots, review)) }
+  }
+
+  for tip in Tip.all.filter(tip => tip != :bare) { all.push(tip_line(tip, review)) }
+  all.push(Line { item: :socket, count: review.sockets.size * dancers })
+  all.push(Line { item: :wire, count: wire_meters(review) })
+  all.push(Line { item: :frame(design.frame), count: dancers })
+  for trimming in design.worn_trimmings() {
+    all.push(Line { item: :trimming(trimming), count: dancers })
+  }
+
+  all.filter(line => line.count > 0)
+}
+
+fn plume_line(feather: Feather, length: Int, lots: [Lot], review: Review) -> Line {
+  alike = lots.filter(lot => lot.stock.feather == feather and lot.stock.length == length)
+  Line {
+    item: :plume(feather, length),
+    count: alike.sum(lot => lot.bundles),
+    size: review.materials.bundle_size(feather, review.workshop),
+  }
+}
+
+fn tip_line(tip: Tip, review: Review) -> Line {
+  worn = review.sockets.count(socket => socket.plume.tip == tip) * review.workshop.dancers
+  Line { item: :tip(tip), count: (worn * (100 + review.workshop.spare_percent)).ceil_div(100) }
+}
+
+fn wire_meters(review: Review) -> Int {
+  var centimeters = 0.0
+  for ring in 0..review.design.rings.size {
+    centimeters += layout.wire_length(review.design.frame, ring)
+  }
+
+  meters = centimeters * F64(review.workshop.dancers) / 100.0
+  meters.ceil().to_int() else panic("a wire's length is a finite number")
+}

@@ -1,0 +1,49 @@
+import ./design { Design }
+import ./materials { Materials, blank }
+import ./samples { drawn, drawn_store, five_plumes, six_rings }
+import ./workshop { Workshop }
+
+test "only tips have spares, and they and the wire are rounded up once for the whole group" {
+  design = Design { ..six_rings(), trimmings: [:collar, :fringe, :collar] }
+  review = Review(design, Workshop { dancers: 3, spare_percent: 1 }, blank)
+
+  // Two rings have ten crystals between them, and the six half circles are 8.48 m long.
+  expect lines(review).filter(line => line.item is not :plume(_, _)) == [
+    Line { item: :tip(:crystal), count: 31 },
+    Line { item: :tip(:mirror), count: 16 },
+    Line { item: :socket, count: 102 },
+    Line { item: :wire, count: 26 },
+    Line { item: :frame(:half_moon), count: 3 },
+    Line { item: :trimming(:fringe), count: 3 },
+    Line { item: :trimming(:collar), count: 3 },
+  ]
+}
+
+test "a plain fan needs no tips or trimmings" {
+  expect lines(Review(five_plumes(), Workshop {}, blank)).map(line => line.item) == [
+    :plume(:ostrich, 40), :plume(:ostrich, 50), :plume(:ostrich, 60), :socket, :wire,
+    :frame(:half_moon),
+  ]
+}
+
+test "the list buys just the dye order's plumes" (seed: u32) {
+  set_time_limit(120s)
+  materials = Materials {
+    ..blank,
+    store: drawn_store(seed, 900),
+    bundle_sizes: Map.of_pairs([(:peacock, 12)]),
+  }
+
+  review = Review(drawn(seed), Workshop {}, materials)
+  var to_dye = Map<Item, Int>()
+  for bath in review.order.baths {
+    for lot in bath.lots.filter(lot => lot.bundles > 0) {
+      to_dye.get_or_insert(:plume(lot.stock.feather, lot.stock.length), 0) += lot.bundles
+        * lot.bundle_size
+    }
+  }
+
+  bought = lines(review).filter(line => line.item is :plume(_, _))
+  expect Map.of(bought, line => (line.item, line.count * line.size)) == to_dye
+  expect bought.sum(line => line.count) == review.order.bundles
+}
