@@ -83,6 +83,7 @@ pub type Item =
   | trimming(Trimming)
 
 pub Stock is Json
+pub Item is Json
 pub Frame is Json
 pub Feather is Json
 pub Tip is Json

@@ -50,6 +50,16 @@ test "a stored count is 1 to 1000000, and can't be blank" {
   for text in ["", "0", "1000001", "1,000", "1.000", "-1"] { expect read_back(entry, text) is none }
 }
 
+test "a price is 0 to 100000, and zero isn't blank" {
+  for (typed, shown) in [("0", "0.00"), ("0,4", "0.40"), ("100000", "100000.00"), ("", "")] {
+    expect read_back(:price(:wire), typed) == shown
+  }
+
+  for text in ["100000.01", "-0.01", "1,500", "1.500,00", "R$ 5", ","] {
+    expect read_back(:price(:wire), text) is none
+  }
+}
+
 // A field puts its earlier text back when a new one is refused.
 test "what a field shows can be typed back, and changes nothing" (
   entry: Entry,
@@ -62,6 +72,6 @@ test "what a field shows can be typed back, and changes nothing" (
 
 test "an entry leaves the others alone" (entry: Entry, other: Entry, materials: Materials) {
   changed = entry.applied("7", materials) else panic("every entry allows 7")
-  expect entry.text_in(changed) == "7"
+  expect entry.text_in(changed) == if entry is :price(_) { "7.00" } else { "7" }
   if other != entry { expect other.text_in(changed) == other.text_in(materials) }
 }

@@ -1,14 +1,55 @@
-// What has to be bought for the whole group.
+// What has to be bought for the whole group, and what it costs.
 import ./bundles { Lot }
 import ./catalog { Feather, Item, Tip }
 import ./layout
+import ./materials { Centavos }
 import ./review { Review }
 
 // `count` is in bundles for plumes, in meters for wire, and otherwise in pieces. `size` is the
 // plumes in a bundle, or else 1.
 pub data Line { item: Item, count: Int, size: Int = 1 }
 
-pub fn lines(review: Review) -> List<Line> {
+// A line with no price has no cost.
+pub data Charge { line: Line, price: Centavos?, cost: Int? }
+
+// Sums are in centavos, and leave out the lines that are `unpriced`.
+pub data Bill { charges: List<Charge>, total: Int, per_dancer: Int, unpriced: Int }
+
+pub fn bill_for(review: Review) -> Bill {
+  spec prices = review.materials.prices
+  spec dancers = review.workshop.dancers
+  claim result.charges.map(charge => charge.line) == lines(review)
+
+  // Each line pays for whole bundles, at its own item's price.
+  claim every charge in result.charges {
+    if prices.get(charge.line.item) is some(price) {
+      charge.price == price and charge.cost == some(charge.line.count * charge.line.size * price)
+    } else {
+      charge.price is none and charge.cost is none
+    }
+  }
+
+  claim result.total == result.charges.sum(charge => charge.cost else 0)
+  claim result.unpriced == result.charges.count(charge => charge.cost is none)
+
+  // The dancers' shares pay the total, and wouldn't if each were a centavo less.
+  claim (result.per_dancer - 1) * dancers < result.total <= result.per_dancer * dancers
+
+  charges = lines(review).map(line => charge_for(line, review.materials.prices.get(line.item)))
+  total = charges.sum(charge => charge.cost else 0)
+  Bill {
+    charges,
+    total,
+    per_dancer: total.ceil_div(review.workshop.dancers),
+    unpriced: charges.count(charge => charge.cost is none),
+  }
+}
+
+fn charge_for(line: Line, price: Centavos?) -> Charge {
+  Charge { line, price, cost: price.map(each => line.count * line.size * each) }
+}
+
+fn lines(review: Review) -> List<Line> {
   claim every line in result { line.count > 0 }
 
   (design, dancers) = (review.design, review.workshop.dancers)

@@ -47,3 +47,16 @@ test "the list buys just the dye order's plumes" (seed: u32) {
   expect Map.of(bought, line => (line.item, line.count * line.size)) == to_dye
   expect bought.sum(line => line.count) == review.order.bundles
 }
+
+test "prices never affect the verdict or the order" (
+  seed: u32,
+  materials: Materials,
+  price: Centavos,
+) {
+  set_time_limit(120s)
+  unpriced = Review(drawn(seed), Workshop {}, Materials { ..materials, prices: Map() })
+  prices = Map.of(lines(unpriced), line => (line.item, price))
+  priced = Review(drawn(seed), Workshop {}, Materials { ..materials, prices })
+  expect priced.problems == unpriced.problems and priced.order == unpriced.order
+  expect bill_for(priced).unpriced == 0 and bill_for(unpriced).total == 0
+}
