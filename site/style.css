@@ -64,7 +64,7 @@
   background: radial-gradient(ellipse 70% 60% at 50% 45%, #43226b, transparent), var(--night);
 }
 
-.stage [role="tablist"] { flex: none; justify-content: safe center; padding: 0.3rem 1rem 0; }
+.stage [role="tablist"] { flex: none; flex-wrap: wrap; row-gap: 0; justify-content: safe center; padding: 0.3rem 1rem 0; }
 .stage [role="tabpanel"] { display: flex; flex: 1; flex-direction: column; gap: 0; min-height: 0; margin: 0; padding: 0; overflow-y: auto; }
 
 .stage-bar {
@@ -88,7 +88,7 @@
   .app { height: auto; min-height: 100dvh; }
   .workbench { display: flex; flex-direction: column; }
   .stage { order: -1; min-height: 60svh; }
-  .stage [role="tablist"] { gap: 0; justify-content: space-between; padding-inline: 0.6rem; }
+  .stage [role="tablist"] { gap: 0 1.1rem; padding-inline: 0.6rem; }
   .stage [role="tab"] { font-size: 0.8rem; }
 }
 

@@ -1,5 +1,5 @@
 import test_tabs { css, open_blank_tab }
-import ./helpers { enter, open_with, two_tone }
+import ./helpers { add_to_store, enter, open_with, two_tone, unfold }
 import ./rules/catalog { Trimming }
 import ./rules/design { Design, Ring }
 import ./rules/examples
@@ -14,6 +14,41 @@ test "every view fits a phone" {
   for showing in Showing.all {
     tab.click(showing.label)
     expect not tab.overflows_horizontally(css("html"))
+  }
+}
+
+test "no number on the dye order or the shopping list is cut off, on a phone, a desk or paper" {
+  set_time_limit(120s)
+  tab = open_with(five_plumes(), "shopping")
+  enter(tab, "Dancers", "1000")
+  tab.type("Price of Ostrich, 60 cm", "99999.99")
+  add_to_store(tab, "Gold", "Ostrich", 50, "1200")
+  (width, is_paper) = each((360, false), (1280, false), (454, true))
+  for sheet in ["Dye order", "Shopping list"] {
+    tab.set_printing(false)
+    tab.click(sheet)
+    tab.resize(width, 900)
+    tab.set_printing(is_paper)
+    paper = tab.bounding_box(css(".paper"))
+    expect tab.bounding_boxes(css(".paper td"))
+      .all(cell => cell.x + cell.width <= paper.x + paper.width + 1.0)
+    table = if sheet == "Dye order" { "table[aria-label='Gold bundles']" } else { ".paper table" }
+    for at in 1..=tab.count(css("{table} th")) {
+      expect not tab.overflows_horizontally(css("{table} tbody tr:first-child td:nth-child({at})"))
+    }
+  }
+}
+
+test "the workshop's materials fit a phone" {
+  set_time_limit(120s)
+  tab = open_with(five_plumes())
+  tab.resize(360, 740)
+  add_to_store(tab, "Royal blue", "Pheasant", 130, "1000000")
+  expect not tab.overflows_horizontally("Count of Royal blue pheasant, 130 cm")
+  for part in ["The store", "Weights", "Bundle sizes"] {
+    unfold(tab, part)
+    expect not tab.overflows_horizontally(css("html"))
+    expect not tab.overflows_horizontally(css(".editor [role=tabpanel]"))
   }
 }
 

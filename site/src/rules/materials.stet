@@ -21,10 +21,17 @@ pub data Materials {
 
 pub Materials is Json
 
-pub const blank = Materials { weights: Map(), bundle_sizes: Map(), store: Map(), prices: Map(), is_stand_in: false }
+pub const blank = Materials {
+  weights: Map(),
+  bundle_sizes: Map(),
+  store: Map(),
+  prices: Map(),
+  is_stand_in: false,
+}
 
 pub fn Materials.bundle_size(self, feather: Feather, workshop: Workshop) -> BundleSize {
-  claim result == if @bundle_sizes.has(feather) { @bundle_sizes[feather] } else { workshop.bundle_size }
+  claim result
+    == if @bundle_sizes.has(feather) { @bundle_sizes[feather] } else { workshop.bundle_size }
 
   @bundle_sizes.get(feather) else workshop.bundle_size
 }

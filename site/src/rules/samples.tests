@@ -84,5 +84,8 @@ pub fn drawn_store(seed: u32, most: Count) -> Store {
 }
 
 pub fn every_stock() -> List<Stock> {
-  Dye.all.flat_map(dye => Feather.all.flat_map(feather => feather.sold_lengths().map(length => Stock { dye, feather, length })))
+  Dye.all.flat_map(
+    dye => Feather.all.flat_map(feather => feather.sold_lengths()
+      .map(length => Stock { dye, feather, length }))
+  )
 }

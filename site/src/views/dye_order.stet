@@ -3,7 +3,7 @@ import fields
 import extra/data_table { Query, column }
 import ../rules/bundles { Bath, Lot }
 import ../rules/review { Review }
-import ../rules/store
+import ../rules/store { Pile }
 import ./dyes { Swatch }
 import ./sheet { Fact, Sheet }
 
@@ -37,7 +37,7 @@ data Row {
   per_fan: Int,
   for_group: Int,
   spares: Int,
-  stored: List<Text>,
+  stored: List<Pile>,
   size: Int,
   bundles: Int,
 }
@@ -50,7 +50,7 @@ fn row_for(lot: Lot) -> Row {
     per_fan: lot.per_fan,
     for_group: lot.for_group,
     spares: lot.spares,
-    stored: lot.from_store.map(pile => "{pile.count.with_commas()} of {pile.stock.length} cm"),
+    stored: lot.from_store,
     size: lot.bundle_size,
     bundles: lot.bundles,
   }
@@ -62,7 +62,7 @@ view BathLots(bath: Bath, shows_store: Bool) {
     column("per_fan", "In a fan", sortable: false),
     column("for_group", "Group", sortable: false),
     column("spares", "Spares", sortable: false),
-    column("store", "From the store", numeric: true, has_data: false),
+    column("store", "From the store", numeric: true, cell_class: "wrap", has_data: false),
     column("size", "Bundle size", sortable: false),
     column("bundles", "Bundles", sortable: false, cell_class: "bundles"),
   ].filter(it => shows_store or it.field != "store")
@@ -80,7 +80,11 @@ view BathLots(bath: Bath, shows_store: Bool) {
           "plume" => "{row.plume}"
           "store" => {
             if row.stored.is_empty() { "0" }
-            for pile in row.stored { <div>{pile}</div> }
+            for pile in row.stored key pile.stock.length {
+              <div class="pile">
+                <span>"{pile.count.with_commas()} of"</span>" "<span>"{pile.stock.length} cm"</span>
+              </div>
+            }
           }
           else => "{@table.cell_text(row, field).with_commas()}"
         }

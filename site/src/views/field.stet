@@ -65,7 +65,9 @@ pub view EntryField(entry: Entry, label: Str, unit: Str, children: view() = view
     in_use={entry.text_in(studio.materials)}
     allowed={entry.allowed()}
     allows={Entry.allows(entry, _)}
-    on.enter={studio.change_materials(it => if entry.applied(value, it) is some(changed) { it = changed })}
+    on.enter={studio.change_materials(it => if entry.applied(value, it) is some(changed) {
+      it = changed
+    })}
   >
     children()
   </Field>

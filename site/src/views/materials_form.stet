@@ -12,10 +12,16 @@ pub view MaterialsForm() {
     <Fold title="Weights" status="{studio.materials.weights.size} of {all_materials().size} given">
       <Weights/>
     </Fold>
-    <Fold title="Bundle sizes" status="{studio.materials.bundle_sizes.size} of {Feather.all.size} given">
+    <Fold
+      title="Bundle sizes"
+      status="{studio.materials.bundle_sizes.size} of {Feather.all.size} given"
+    >
       <BundleSizes/>
     </Fold>
-    <Fold title="The store" status={studio.materials.store.values().sum(it => Int(it)).with_noun("plume", "plumes")}>
+    <Fold
+      title="The store"
+      status={studio.materials.store.values().sum(it => Int(it)).with_noun("plume", "plumes")}
+    >
       <StoreForm/>
     </Fold>
   </div>
@@ -43,7 +49,11 @@ view Weights() {
 view BundleSizes() {
   <p class="hint">"A blank means the workshop's size, which is {studio.workshop.bundle_size}."</p>
   for feather in Feather.all {
-    <EntryField entry={:bundle_size(feather)} label="{feather.label} plumes in a bundle" unit="plumes">
+    <EntryField
+      entry={:bundle_size(feather)}
+      label="{feather.label} plumes in a bundle"
+      unit="plumes"
+    >
       {feather.label}
     </EntryField>
   }

@@ -48,8 +48,8 @@ pub view ShoppingList(review: Review) {
   live columns = [
     column("name", "Item", sortable: false, cell_class: "wrap"),
     column("amount", "To buy", sortable: false, numeric: true, cell_class: "wrap"),
-    column("price", "Price in R$", sortable: false, numeric: true, cell_class: "wrap"),
-    column("cost", "Cost", sortable: false, numeric: true, cell_class: "wrap"),
+    column("price", "Price", sortable: false, numeric: true, cell_class: "wrap"),
+    column("cost", "Cost", sortable: false, numeric: true, cell_class: "card-top"),
   ]
   live bill = shopping.bill_for(review)
   live rows = @bill.charges.map(row_for)
@@ -67,7 +67,7 @@ pub view ShoppingList(review: Review) {
       <p class="unpriced">"{@bill.unpriced.with_noun("line has", "lines have")} no price."</p>
     }
     <div class="lines">
-      <data_table.Table table={@table} label="What to buy" cards={false}>
+      <data_table.Table table={@table} label="What to buy">
         view cell(row, field) {
           match field {
             "price" => <Price item={row.item} printed={row.price}/>
@@ -86,8 +86,10 @@ pub view ShoppingList(review: Review) {
 
 // Paper has the price that's in use, even while the field holds one that's refused.
 view Price(item: Item, printed: Str) {
-  <div class="screen-only">
-    <EntryField entry={:price(item)} label="Price of {name_of(item)}" unit={price_unit(item)}/>
+  <div class="price screen-only">
+    <EntryField entry={:price(item)} label="Price of {name_of(item)}" unit={price_unit(item)}>
+      "R$"
+    </EntryField>
   </div>
   <span class="printed">{printed}</span>
 }

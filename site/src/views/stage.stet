@@ -16,7 +16,7 @@ pub table Showing | label: Str {
   avenue          | "Avenue"
   card            | "Assembly card"
   dye             | "Dye order"
-  shopping | "Shopping list"
+  shopping        | "Shopping list"
 }
 
 pub view Stage(edit showing: Showing) {
