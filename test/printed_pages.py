@@ -9,14 +9,24 @@ sys.dont_write_bytecode = True
 from printing import chromium, pdf
 
 A4 = (8.27, 11.69)
-PAPERS = [A4, (8.5, 11), (11.69, 8.27), (5.83, 8.27)]
+A5 = (5.83, 8.27)
+PAPERS = [A4, (8.5, 11), (11.69, 8.27), A5]
 READY, NOT_READY = "Ready to make", "Not ready"
+SHEETS = ["card", "dye", "shopping"]
+COLORS = "white canary gold tangerine scarlet wine rose fuchsia violet royal sky turquoise emerald lime black".split()
+SOLD = {
+    "goose": [20, 30, 35],
+    "rooster": range(30, 51, 10),
+    "ostrich": range(40, 81, 10),
+    "peacock": range(50, 111, 10),
+    "pheasant": range(50, 131, 10),
+}
 
 
-def printed(tab, view, design, workshop, paper=A4):
+def printed(tab, view, design, workshop, paper=A4, materials=None):
     """With no design, the page has Firebird."""
     tab.evaluate("localStorage.clear()")
-    for key, value in [("design", design), ("workshop", workshop)]:
+    for key, value in [("design", design), ("workshop", workshop), ("materials", materials)]:
         if value:
             tab.evaluate(f"localStorage['stet-account/:unsent/{key}'] = {json.dumps(json.dumps(value))}")
     tab.visit(f"/?show={view}", until=".stage")
@@ -39,6 +49,10 @@ def ring(feather, sockets, length, colors):
     return {"feather": feather, "sockets": sockets, "colors": colors, **lengths}
 
 
+def materials_with(**given):
+    return {"weights": [], "bundle_sizes": [], "store": [], "prices": [], "is_stand_in": False, **given}
+
+
 def overweight_firebird_is_not_ready_on_any_page(tab):
     for view in ["card", "dye"]:
         pages = printed(tab, view, None, {"weight_limit": 4000})
@@ -47,8 +61,39 @@ def overweight_firebird_is_not_ready_on_any_page(tab):
         assert "It weighs 0.07 kg too much." in pages[0].text()
 
 
+def the_workshops_weights_reach_every_page_of_all_three_sheets(tab):
+    materials = materials_with(weights=[[{"frame": "shell"}, 210000], [{"feather": "ostrich"}, 2400]])
+    for view in SHEETS:
+        for paper in PAPERS:
+            pages = printed(tab, view, None, {}, paper, materials)
+            expect_on_every_page(pages, "Firebird", NOT_READY)
+            assert "It weighs 0.05 kg too much." in pages[0].text()
+            guesses = "7 weights are still guesses: wire, socket, goose, pheasant, crystal, medallion and collar."
+            assert guesses in pages[0].text()
+
+
+def the_largest_order_from_the_fullest_store_is_printed_whole(tab):
+    stocks = [{"dye": dye, "feather": feather, "length": length} for dye in COLORS for feather in SOLD for length in SOLD[feather]]
+    items = [{"plume": [feather, length]} for feather in SOLD for length in SOLD[feather]] + ["socket", "wire"]
+    materials = materials_with(
+        store=[[stock, 1_000_000 if stock["dye"] == "gold" else 1234] for stock in stocks],
+        prices=[[item, 10_000_000] for item in items],
+    )
+    rings = [
+        {**ring(feather, 61, 130, COLORS[at : at + 8]), "center_length": 15, "tip": ["crystal", "mirror"][at % 2]}
+        for at, feather in enumerate([*SOLD, "pheasant"])
+    ]
+    design = {"name": "Largest", "frame": "sunburst", "is_symmetrical": False, "rings": rings}
+    workshop = {"dancers": 5000, "spare_percent": 100, "bundle_size": 1}
+    for view in ["dye", "shopping"]:
+        for paper in [A4, A5]:
+            pages = printed(tab, view, design, workshop, paper, materials)
+            expect_on_every_page(pages, "Largest", NOT_READY)
+            expect_all_cells(pages, tab)
+
+
 def the_first_page_has_the_loads_their_limits_and_the_wind(tab):
-    for view in ["card", "dye"]:
+    for view in SHEETS:
         for wind, pull, verdict in [(10, "2.93", READY), (15, "5.02", NOT_READY)]:
             pages = printed(tab, view, None, {"headwind": wind})
             expect_on_every_page(pages, "Firebird", verdict)
@@ -96,15 +141,19 @@ def any_printout_has_its_name_and_verdict_on_every_page_and_all_its_rows(tab):
         name, paper = names[at % 4], PAPERS[at // 4]
         design = drawn(lot, name)
         workshop = {"weight_limit": lot.choice([500, 30000]), "pull_limit": 30000, "widest_gap": 30}
-        for view in ["card", "dye", ["dancer", "silhouette", "load", "avenue"][(at + at // 4) % 4]]:
+        for view in [*SHEETS, ["dancer", "silhouette", "load", "avenue"][(at + at // 4) % 4]]:
             pages = printed(tab, view, design, workshop, paper)
             [verdict] = tab.texts(".checks .verdict strong")
             expect_on_every_page(pages, name[:60], verdict)
             verdicts.add(verdict)
-            if view in ["card", "dye"]:
+            if view in SHEETS:
                 assert all(reason in pages[0].text() for reason in tab.texts(".checks .verdict li"))
                 assert "Gusts and dancing aren't counted." in pages[0].text()
+                assert tab.texts(".guesses")[0] in pages[0].text()
+            if view in ["card", "dye"]:
                 expect_all_rows(pages, tab.texts("tbody tr"))
+            if view == "shopping":
+                expect_all_cells(pages, tab)
 
     assert verdicts == {READY, NOT_READY}
 
@@ -114,9 +163,23 @@ def expect_all_rows(pages, on_screen):
     assert rows and [line for line in lines_of(pages) if line in rows] == rows
 
 
+def expect_all_cells(pages, tab):
+    """For a table whose cells may wrap, or hold a field on the screen."""
+    tab.call("Emulation.setEmulatedMedia", media="print")
+    rows = ["".join(row.split()) for row in tab.texts(".paper tbody tr")]
+    tab.call("Emulation.setEmulatedMedia", media="")
+    rest = "".join("".join(page.text().split()) for page in pages)
+    assert rows
+    for row in rows:
+        _, found, rest = rest.partition(row)
+        assert found, f"{row} isn't printed"
+
+
 with chromium.open_tab(os.environ["SITE"], seconds=240) as tab:
     tab.visit("/", until=".stage")
     overweight_firebird_is_not_ready_on_any_page(tab)
+    the_workshops_weights_reach_every_page_of_all_three_sheets(tab)
+    the_largest_order_from_the_fullest_store_is_printed_whole(tab)
     the_first_page_has_the_loads_their_limits_and_the_wind(tab)
     a_table_that_runs_over_a_page_keeps_all_its_rows(tab)
     the_longest_card_is_printed_whole(tab)

@@ -1,9 +1,12 @@
+import json
 import test_tabs { css, open_blank_tab }
 import ./helpers { add_to_store, enter, open_with, two_tone, unfold }
 import ./rules/catalog { Trimming }
 import ./rules/design { Design, Ring }
 import ./rules/examples
-import ./rules/samples { five_plumes }
+import ./rules/materials { Materials, blank }
+import ./rules/samples { every_stock, five_plumes }
+import ./rules/weights { all_materials }
 
 with test_tabs
 
@@ -91,6 +94,24 @@ test "the largest design, for the largest group, opens in every view" {
 
   // That's 1,700 g of frame, 1,750 g of trimmings, 712.5 g of wire and 366 sockets of 27.6 g.
   expect tab.texts(css(".gauge b"))[0] == "14.27 kg"
+
+  materials = Materials {
+    ..blank,
+    weights: Map.of(all_materials(), material => (material, 1_000_000)),
+    store: Map.of(every_stock(), stock => (stock, 1_000_000)),
+    prices: Map.of_pairs([(:plume(:pheasant, 130), 10_000_000), (:tip(:mirror), 10_000_000)]),
+  }
+
+  tab.store(:unsent, "materials", json.encode(materials))
+  for showing in Showing.all { tab.click(showing.label) }
+  unfold(tab, "The store")
+  expect tab.count(css(".stored tbody tr")) == 15 * 27
+
+  // At 10 kg each, there are 5 fixed parts, 11.875 m of wire and 366 sockets, plumes and mirrors.
+  expect tab.texts(css(".gauge b"))[0] == "11148.76 kg"
+
+  // The store leaves 2,660,000 plumes to buy, with 3,660,000 mirrors.
+  expect tab.texts(css(".fact dd"))[1] == "at least R$ 632,000,000,000.00"
 }
 
 test "a damaged save, or an address that's wrong, still opens the page" {

@@ -24,7 +24,7 @@
 article :global(table) { width: 100%; table-layout: fixed; }
 article :global(:is(th, td)) { height: auto; padding: 0.25rem 0.3rem; background: var(--background); }
 .paper :global(h3) { margin: 0 0 0.2rem; font-size: 1rem; break-after: avoid; }
-.paper :global(section) { break-inside: avoid; }
+.paper :global(:is(section, tr)) { break-inside: avoid; }
 .paper :global(.hint) { max-width: none; }
 
 header {
