@@ -20,7 +20,7 @@ pub data Lot {
 }
 
 // The plumes that a lot brings to the bench.
-pub fn Lot.plumes(self) -> Int { @bundles * @bundle_size + store.plumes_in(@from_store) }
+spec fn supply(lot: Lot) -> Int { lot.bundles * lot.bundle_size + store.total(lot.from_store) }
 
 // All the lots that are dyed one color.
 pub data Bath { dye: Dye, lots: List<Lot> }
@@ -32,10 +32,13 @@ pub fn Bath.bundles(self) -> Int {
 }
 
 spec fn bundles_in(all: [Lot]) -> Int { all.sum(lot => lot.bundles) }
-spec fn plumes_in(all: [Lot]) -> Int { all.sum(lot => lot.plumes()) }
+spec fn plumes_in(all: [Lot]) -> Int { all.sum(lot => supply(lot)) }
 
 // All that's dyed for the group, with its totals.
-pub data Order { baths: List<Bath>, for_group: Int, spares: Int, bundles: Int, plumes: Int }
+pub data Order { baths: List<Bath>, for_group: Int, spares: Int, bundles: Int }
+
+// The plumes in all of an order's bundles, and those that it takes from the store.
+pub spec fn plumes_ordered(order: Order) -> Int { order.baths.sum(bath => plumes_in(bath.lots)) }
 
 pub fn Order.lots(self) -> List<Lot> { @baths.flat_map(bath => bath.lots) }
 
@@ -60,7 +63,7 @@ pub spec fn covers(plumes: Int, per_fan: Int, workshop: Workshop) -> Bool {
 // Whether a lot only takes stored plumes of its own color and feather that are long enough, and
 // only as many as its bundles leave it short of.
 pub spec fn takes_fairly(lot: Lot, workshop: Workshop) -> Bool {
-  (lot.from_store.is_empty() or not covers(lot.plumes() - 1, lot.per_fan, workshop))
+  (lot.from_store.is_empty() or not covers(supply(lot) - 1, lot.per_fan, workshop))
     and every pile in lot.from_store {
       pile.stock.dye == lot.stock.dye
         and pile.stock.feather == lot.stock.feather
@@ -83,15 +86,15 @@ fn lot_for(
   require per_fan >= 0
   claim result.stock == stock and result.per_fan == per_fan and result.bundle_size == bundle_size
   claim result.for_group == per_fan * workshop.dancers
-  claim covers(result.plumes(), per_fan, workshop)
-  claim not covers(result.plumes() - bundle_size, per_fan, workshop)
+  claim covers(supply(result), per_fan, workshop)
+  claim not covers(supply(result) - bundle_size, per_fan, workshop)
   claim takes_fairly(result, workshop)
 
   // Even all that's left in the store wouldn't save another bundle.
   claim result.bundles >= 0
   claim if result.bundles > 0 {
     not covers(
-      (result.bundles - 1) * bundle_size + store.available(old left, stock),
+      (result.bundles - 1) * bundle_size + store.serving(old left, stock),
       per_fan,
       workshop,
     )
@@ -124,8 +127,8 @@ fn lots(sockets: [Socket], workshop: Workshop, materials: Materials) -> List<Lot
   claim every lot in result {
     lot.per_fan == sockets.count(socket => stock_for(socket.plume) == lot.stock)
       and lot.for_group == lot.per_fan * workshop.dancers
-      and covers(lot.plumes(), lot.per_fan, workshop)
-      and not covers(lot.plumes() - lot.bundle_size, lot.per_fan, workshop)
+      and covers(supply(lot), lot.per_fan, workshop)
+      and not covers(supply(lot) - lot.bundle_size, lot.per_fan, workshop)
       and lot.bundle_size == materials.bundle_size(lot.stock.feather, workshop)
       and takes_fairly(lot, workshop)
   }
@@ -142,6 +145,10 @@ fn lots(sockets: [Socket], workshop: Workshop, materials: Materials) -> List<Lot
   var all = List<Lot>(), left = store.laid_out(materials.store)
   for at, stock in stocks {
     invariant all.map(lot => lot.stock) == stocks[..at]
+    invariant every stored: Stock {
+      promised(stored, all) + store.count_of(stored, left) == (materials.store.get(stored) else 0)
+    }
+
     invariant all.sum(lot => lot.per_fan)
       == stocks[..at].sum(done => sockets.count(socket => stock_for(socket.plume) == done))
 
@@ -182,8 +189,20 @@ fn baths(all: [Lot]) -> List<Bath> {
   }
 
   claim result.sum(bath => bundles_in(bath.lots)) == bundles_in(all)
+  claim result.sum(bath => plumes_in(bath.lots)) == plumes_in(all)
+  claim every stock: Stock {
+    result.sum(bath => promised(stock, bath.lots)) == promised(stock, all)
+  }
 
-  proof colors_add_up(all)
+  proof colors_add_up(all, lot => lot.bundles)
+  proof colors_add_up(all, lot => supply(lot))
+  prove every stock: Stock {
+    Dye.all.sum(dye => promised(stock, all.filter(lot => lot.stock.dye == dye)))
+      == promised(stock, all)
+  } by {
+    colors_add_up(all, lot => store.count_of(stock, lot.from_store))
+  }
+
   var found = List<Bath>()
   for at, dye in Dye.all {
     invariant every lot in all {
@@ -194,6 +213,14 @@ fn baths(all: [Lot]) -> List<Bath> {
 
     invariant found.sum(bath => bundles_in(bath.lots))
       == Dye.all[..at].sum(done => bundles_in(all.filter(lot => lot.stock.dye == done)))
+
+    invariant found.sum(bath => plumes_in(bath.lots))
+      == Dye.all[..at].sum(done => plumes_in(all.filter(lot => lot.stock.dye == done)))
+
+    invariant every stock: Stock {
+      found.sum(bath => promised(stock, bath.lots))
+        == Dye.all[..at].sum(done => promised(stock, all.filter(lot => lot.stock.dye == done)))
+    }
 
     bath = bath_of(dye, all)
     if not bath.lots.is_empty() { found.push(bath) }
@@ -209,6 +236,10 @@ fn bath_of(dye: Dye, all: [Lot]) -> Bath {
   }
 
   claim bundles_in(result.lots) == bundles_in(all.filter(lot => lot.stock.dye == dye))
+  claim plumes_in(result.lots) == plumes_in(all.filter(lot => lot.stock.dye == dye))
+  claim every stock: Stock {
+    promised(stock, result.lots) == promised(stock, all.filter(lot => lot.stock.dye == dye))
+  }
 
   alike = all.filter(lot => lot.stock.dye == dye)
   Bath { dye, lots: alike.sorted_by(lot => (Int(lot.stock.feather), lot.stock.length)) }
@@ -221,7 +252,7 @@ pub spec fn dresses_the_group(order: Order, sockets: [Socket], workshop: Worksho
     any bath in order.baths {
       bath.dye == socket.plume.dye and any lot in bath.lots {
         lot.stock == stock_for(socket.plume)
-          and covers(lot.plumes(), sockets.count(it => stock_for(it.plume) == lot.stock), workshop)
+          and covers(supply(lot), sockets.count(it => stock_for(it.plume) == lot.stock), workshop)
       }
     }
   }
@@ -246,13 +277,13 @@ pub fn order_for(sockets: [Socket], workshop: Workshop, materials: Materials) ->
     every lot in bath.lots {
       lot.per_fan == sockets.count(socket => stock_for(socket.plume) == lot.stock)
         and lot.bundle_size == materials.bundle_size(lot.stock.feather, workshop)
-        and not covers(lot.plumes() - lot.bundle_size, lot.per_fan, workshop)
+        and not covers(supply(lot) - lot.bundle_size, lot.per_fan, workshop)
     }
   }
 
   // The totals are for the whole fan, and agree with the lines below them.
   claim result.for_group == sockets.size * workshop.dancers
-  claim covers(result.plumes, sockets.size, workshop)
+  claim covers(plumes_ordered(result), sockets.size, workshop)
   claim result.bundles == result.baths.sum(bath => bundles_in(bath.lots))
 
   all = lots(sockets, workshop, materials)
@@ -261,6 +292,5 @@ pub fn order_for(sockets: [Socket], workshop: Workshop, materials: Materials) ->
     for_group: all.sum(lot => lot.for_group),
     spares: all.sum(lot => lot.spares),
     bundles: all.sum(lot => lot.bundles),
-    plumes: all.sum(lot => lot.plumes()),
   }
 }

@@ -63,7 +63,7 @@ pub type Review {
   claim avenue.is_just_enough(@formation.width, @extent)
   // The order is for all of those sockets, and covers the whole group plus spares.
   claim dresses_the_group(@order, @sockets, @workshop)
-  claim covers(@order.plumes, @design.rings.sum(ring => ring.sockets), @workshop)
+  claim covers(bundles.plumes_ordered(@order), @design.rings.sum(ring => ring.sockets), @workshop)
   claim keeps_to_the_store(@order, @workshop, @materials)
   claim @order == bundles.order_for(@sockets, @workshop, @materials)
   // A design is never held back without a reason to show.

@@ -10,7 +10,7 @@ import ./sheet { Fact, Sheet }
 pub view DyeOrder(review: Review) {
   (order, workshop) = (review.order, review.workshop)
   sizes = Set.of(order.lots().map(lot => lot.bundle_size)).map(size => size)
-  stored = order.lots().sum(lot => store.plumes_in(lot.from_store))
+  stored = order.lots().sum(lot => lot.from_store.sum(pile => pile.count))
 
   <Sheet title="Dye order" review={review}>
     <dl>

@@ -3,7 +3,7 @@ part of bundles
 // If each lot covers its own sockets, then together they cover them all.
 proof fn lots_add_up(all: [Lot], workshop: Workshop) {
   require every lot in all {
-    covers(lot.plumes(), lot.per_fan, workshop) and lot.for_group == lot.per_fan * workshop.dancers
+    covers(supply(lot), lot.per_fan, workshop) and lot.for_group == lot.per_fan * workshop.dancers
   }
 
   claim covers(plumes_in(all), all.sum(lot => lot.per_fan), workshop)
@@ -33,15 +33,15 @@ proof fn stocks_add_up(sockets: [Socket], stocks: [Stock]) {
 }
 
 // Adding up color by color counts each lot once.
-proof fn colors_add_up(all: [Lot]) {
-  claim Dye.all.sum(dye => bundles_in(all.filter(lot => lot.stock.dye == dye))) == bundles_in(all)
+proof fn colors_add_up(all: [Lot], amount: fn(Lot) -> Int) {
+  claim Dye.all.sum(dye => all.filter(lot => lot.stock.dye == dye).sum(amount)) == all.sum(amount)
 
   first = all.first() else return
-  colors_add_up(all[1..])
+  colors_add_up(all[1..], amount)
   sum_differs_at(
     Dye.all,
     Int(first.stock.dye),
-    dye => bundles_in(all.filter(lot => lot.stock.dye == dye)),
-    dye => bundles_in(all[1..].filter(lot => lot.stock.dye == dye)),
+    dye => all.filter(lot => lot.stock.dye == dye).sum(amount),
+    dye => all[1..].filter(lot => lot.stock.dye == dye).sum(amount),
   )
 }
