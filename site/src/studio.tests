@@ -170,6 +170,9 @@ test "an earlier workshop keeps its numbers, and a damaged weight holds Firebird
   tab.reload()
   expect tab.is_visible("Plumes for 120 dancers") and tab.is_visible("limit 4.50 kg")
   expect weight(tab) == "4.07 kg" and tab.is_visible("Ready to make")
+  tab.click("Workshop")
+  expect tab.texts(css("summary"))
+    == ["Weights 0 of 17 given", "Bundle sizes 0 of 5 given", "The store 0 plumes"]
 
   weigh(tab, "Shell frame", "2100")
   saved = tab.stored(:unsent, "materials") else panic("a weight was given")
