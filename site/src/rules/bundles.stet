@@ -1,5 +1,6 @@
 // Turns one fan's sockets into the bundles to dye for the whole group.
 import ./catalog { Dye, Stock, length_step }
+import ./design { OwnCount, OwnCounts }
 import ./layout { Plume, Socket }
 import ./materials { Materials }
 import ./store { Pile }
@@ -15,6 +16,10 @@ pub data Lot {
   for_group: Int,
   spares: Int,
   bundle_size: BundleSize,
+  // The page's own count, which is the fewest bundles that cover the line.
+  fewest: Int,
+  own_count: OwnCount?,
+  // What's ordered, which is the workshop's own count unless that's missing or too few.
   bundles: Int,
   from_store: List<Pile>,
 }
@@ -71,6 +76,14 @@ pub spec fn takes_fairly(lot: Lot, workshop: Workshop) -> Bool {
     }
 }
 
+// Whether a lot orders the workshop's own count, or else more than that but not a bundle too many.
+spec fn is_own_or_fewest(lot: Lot, workshop: Workshop) -> Bool {
+  lot.own_count == lot.bundles
+    or (lot.bundles >= (lot.own_count else 0)
+      and lot.bundles == lot.fewest
+      and not covers(supply(lot) - lot.bundle_size, lot.per_fan, workshop))
+}
+
 // How many stored plumes of one stock these lots count on.
 spec fn promised(stock: Stock, all: [Lot]) -> Int {
   all.sum(lot => store.count_of(stock, lot.from_store))
@@ -79,25 +92,29 @@ spec fn promised(stock: Stock, all: [Lot]) -> Int {
 fn lot_for(
   stock: Stock,
   per_fan: Int,
+  own_count: OwnCount?,
   workshop: Workshop,
   bundle_size: BundleSize,
   edit left: List<Pile>,
 ) -> Lot {
   require per_fan >= 0
   claim result.stock == stock and result.per_fan == per_fan and result.bundle_size == bundle_size
-  claim result.for_group == per_fan * workshop.dancers
+  claim result.for_group == per_fan * workshop.dancers and result.own_count == own_count
   claim covers(supply(result), per_fan, workshop)
-  claim not covers(supply(result) - bundle_size, per_fan, workshop)
+  claim is_own_or_fewest(result, workshop)
   claim takes_fairly(result, workshop)
 
-  // Even all that's left in the store wouldn't save another bundle.
-  claim result.bundles >= 0
-  claim if result.bundles > 0 {
-    not covers(
-      (result.bundles - 1) * bundle_size + store.serving(old left, stock),
-      per_fan,
-      workshop,
-    )
+  // The page's count is enough, and even all that's left in the store wouldn't save another bundle.
+  spec in_store = store.serving(old left, stock)
+  claim 0 <= result.fewest <= result.bundles
+  claim covers(result.fewest * bundle_size + in_store, per_fan, workshop)
+  claim if result.fewest > 0 {
+    not covers((result.fewest - 1) * bundle_size + in_store, per_fan, workshop)
+  }
+
+  // The workshop's own count is ordered exactly when it's enough.
+  claim if own_count is some(count) {
+    (result.bundles == count) == covers(count * bundle_size + in_store, per_fan, workshop)
   }
 
   claim every stored: Stock {
@@ -108,12 +125,18 @@ fn lot_for(
   for_group = per_fan * workshop.dancers
   spares = (for_group * workshop.spare_percent).ceil_div(100)
   needed = for_group + spares
-  bundles = max(0, needed - store.available(left, stock)).ceil_div(bundle_size)
+  fewest = max(0, needed - store.available(left, stock)).ceil_div(bundle_size)
+  bundles = max(fewest, own_count else 0)
   from_store = store.draw(edit left, stock, max(0, needed - bundles * bundle_size))
-  Lot { stock, per_fan, for_group, spares, bundle_size, bundles, from_store }
+  Lot { stock, per_fan, for_group, spares, bundle_size, fewest, own_count, bundles, from_store }
 }
 
-fn lots(sockets: [Socket], workshop: Workshop, materials: Materials) -> List<Lot> {
+fn lots(
+  sockets: [Socket],
+  own_counts: OwnCounts,
+  workshop: Workshop,
+  materials: Materials,
+) -> List<Lot> {
   // No socket is forgotten, and nothing is ordered twice.
   claim every socket in sockets {
     any lot in result { lot.stock == stock_for(socket.plume) }
@@ -123,12 +146,13 @@ fn lots(sockets: [Socket], workshop: Workshop, materials: Materials) -> List<Lot
     every earlier in 0..later { result[earlier].stock != result[later].stock }
   }
 
-  // Each lot covers the whole group and its spares, and wouldn't with one bundle fewer.
+  // Each lot covers the whole group and its spares, whatever count was typed for it.
   claim every lot in result {
     lot.per_fan == sockets.count(socket => stock_for(socket.plume) == lot.stock)
       and lot.for_group == lot.per_fan * workshop.dancers
       and covers(supply(lot), lot.per_fan, workshop)
-      and not covers(supply(lot) - lot.bundle_size, lot.per_fan, workshop)
+      and lot.own_count == own_counts.get(lot.stock)
+      and is_own_or_fewest(lot, workshop)
       and lot.bundle_size == materials.bundle_size(lot.stock.feather, workshop)
       and takes_fairly(lot, workshop)
   }
@@ -153,9 +177,8 @@ fn lots(sockets: [Socket], workshop: Workshop, materials: Materials) -> List<Lot
       == stocks[..at].sum(done => sockets.count(socket => stock_for(socket.plume) == done))
 
     per_fan = sockets.count(socket => stock_for(socket.plume) == stock)
-    all.push(
-      lot_for(stock, per_fan, workshop, materials.bundle_size(stock.feather, workshop), edit left)
-    )
+    bundle_size = materials.bundle_size(stock.feather, workshop)
+    all.push(lot_for(stock, per_fan, own_counts.get(stock), workshop, bundle_size, edit left))
   }
 
   proof stocks_add_up(sockets, stocks)
@@ -268,16 +291,22 @@ pub spec fn keeps_to_the_store(order: Order, workshop: Workshop, materials: Mate
     }
 }
 
-pub fn order_for(sockets: [Socket], workshop: Workshop, materials: Materials) -> Order {
+pub fn order_for(
+  sockets: [Socket],
+  own_counts: OwnCounts,
+  workshop: Workshop,
+  materials: Materials,
+) -> Order {
   claim dresses_the_group(result, sockets, workshop)
   claim keeps_to_the_store(result, workshop, materials)
 
-  // Each line has its feather's bundle size, and not a bundle too many.
+  // Each line has its feather's bundle size, and no bundle too many but those that were typed.
   claim every bath in result.baths {
     every lot in bath.lots {
       lot.per_fan == sockets.count(socket => stock_for(socket.plume) == lot.stock)
         and lot.bundle_size == materials.bundle_size(lot.stock.feather, workshop)
-        and not covers(supply(lot) - lot.bundle_size, lot.per_fan, workshop)
+        and lot.own_count == own_counts.get(lot.stock)
+        and is_own_or_fewest(lot, workshop)
     }
   }
 
@@ -286,7 +315,7 @@ pub fn order_for(sockets: [Socket], workshop: Workshop, materials: Materials) ->
   claim covers(plumes_ordered(result), sockets.size, workshop)
   claim result.bundles == result.baths.sum(bath => bundles_in(bath.lots))
 
-  all = lots(sockets, workshop, materials)
+  all = lots(sockets, own_counts, workshop, materials)
   Order {
     baths: baths(all),
     for_group: all.sum(lot => lot.for_group),

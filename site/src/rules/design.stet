@@ -1,6 +1,6 @@
 // The designer's choices. Everything else on the page is worked out from these.
 import json { Json }
-import ./catalog { Dye, Feather, Frame, Tip, Trimming }
+import ./catalog { Dye, Feather, Frame, Stock, Tip, Trimming }
 
 pub const max_rings = 6
 pub const max_colors = 8
@@ -15,6 +15,8 @@ pub type Band = Int where 1 <= it <= max_band
 pub type Lean = Int where 0 <= it <= max_lean
 pub type Colors = List<Dye> where 1 <= it.size <= max_colors
 pub type Rings = List<Ring> where 1 <= it.size <= max_rings
+pub type OwnCount = Int where 0 <= it <= 9_999_999
+pub type OwnCounts = Map<Stock, OwnCount>
 
 // The outline that a ring's tips are cut to.
 pub table Edge | label: Str {
@@ -48,6 +50,8 @@ pub data Design {
   // How many degrees the fan leans back from upright.
   lean: Lean = 10,
   trimmings: List<Trimming> = [],
+  // The bundles that were typed on lines of the dye order. A count outlasts its line.
+  own_counts: OwnCounts = Map(),
 }
 
 pub Edge is Json

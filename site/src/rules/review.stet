@@ -65,7 +65,7 @@ pub type Review {
   claim dresses_the_group(@order, @sockets, @workshop)
   claim covers(bundles.plumes_ordered(@order), @design.rings.sum(ring => ring.sockets), @workshop)
   claim keeps_to_the_store(@order, @workshop, @materials)
-  claim @order == bundles.order_for(@sockets, @workshop, @materials)
+  claim @order == bundles.order_for(@sockets, @design.own_counts, @workshop, @materials)
   // A design is never held back without a reason to show.
   claim @is_ready == @problems.is_empty()
   // Each of these faults holds a design back, and nothing else does.
@@ -110,7 +110,7 @@ pub fn Review.new(design: Design, workshop: Workshop, materials: Materials) -> R
     workshop,
     materials,
     sockets,
-    order: bundles.order_for(sockets, workshop, materials),
+    order: bundles.order_for(sockets, design.own_counts, workshop, materials),
     weight,
     pull,
     gaps: bald,

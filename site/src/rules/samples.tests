@@ -1,7 +1,7 @@
 // Small designs whose figures can be worked out by hand, and full-sized ones that are drawn by lot.
 import random
 import ./catalog { Dye, Feather, Frame, Stock, Tip, Trimming }
-import ./design { Design, Edge, Length, Ring }
+import ./design { Design, Edge, Length, OwnCount, OwnCounts, Ring }
 import ./store { Count, Store }
 import ./weights { Weights, all_materials }
 
@@ -81,6 +81,13 @@ pub fn drawn_store(seed: u32, most: Count) -> Store {
   var lot = random.new(seed), stocks = every_stock()
   lot.shuffle(edit stocks)
   Map.of(stocks[..stocks.size / 2], stock => (stock, Count(1 + lot.below(most))))
+}
+
+// About half of all the stocks, each with a count of up to `most` bundles.
+pub fn drawn_counts(seed: u32, most: OwnCount) -> OwnCounts {
+  var lot = random.new(seed)
+  stocks = every_stock().filter(_ => lot.below(2) == 0)
+  Map.of(stocks, stock => (stock, OwnCount(lot.below(most + 1))))
 }
 
 pub fn every_stock() -> List<Stock> {

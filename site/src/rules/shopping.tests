@@ -1,6 +1,6 @@
 import ./design { Design }
 import ./materials { Materials, blank }
-import ./samples { drawn, drawn_store, five_plumes, six_rings }
+import ./samples { drawn, drawn_counts, drawn_store, five_plumes, six_rings }
 import ./workshop { Workshop }
 
 test "only tips have spares, and they and the wire are rounded up once for the whole group" {
@@ -34,7 +34,8 @@ test "the list buys just the dye order's plumes" (seed: u32) {
     bundle_sizes: Map.of_pairs([(:peacock, 12)]),
   }
 
-  review = Review(drawn(seed), Workshop {}, materials)
+  design = each(drawn(seed), Design { ..drawn(seed), own_counts: drawn_counts(seed, 20) })
+  review = Review(design, Workshop {}, materials)
   var to_dye = Map<Item, Int>()
   for bath in review.order.baths {
     for lot in bath.lots.filter(lot => lot.bundles > 0) {
