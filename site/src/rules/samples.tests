@@ -34,6 +34,19 @@ pub fn six_rings() -> Design {
   }
 }
 
+// Every socket that a fan can have, painted to make as many lines as possible, each of which has the
+// largest count.
+pub fn largest_order() -> Design {
+  feathers = Feather.all[..] + [Feather.pheasant]
+  rings = List.filled_by(6, at => Ring {
+    ..Ring(feathers[at], 61, feathers[at].longest, feathers[at].shortest, [:gold]),
+    painted: Map.of(List.filled_by(61, it => it), it => (it - 30, Dye.all[(it + 7 * at) % 15])),
+  })
+
+  own_counts = Map.of(every_stock(), stock => (stock, OwnCount(9_999_999)))
+  Design { name: "Largest", frame: :sunburst, rings, is_symmetrical: false, own_counts }
+}
+
 // A generated Design leans toward small numbers and the ends of ranges. Here every choice that the
 // editors offer is as likely as any other.
 pub fn drawn(seed: u32) -> Design {

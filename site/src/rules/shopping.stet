@@ -12,8 +12,9 @@ pub data Line { item: Item, count: Int, size: Int = 1 }
 // A line with no price has no cost.
 pub data Charge { line: Line, price: Centavos?, cost: Int? }
 
-// Sums are in centavos, and leave out the lines that are `unpriced`.
-pub data Bill { charges: List<Charge>, total: Int, per_dancer: Int, unpriced: Int }
+// Sums are in centavos, and leave out the lines that are `unpriced`. With the largest counts of
+// bundles, they don't fit an Int.
+pub data Bill { charges: List<Charge>, total: i128, per_dancer: i128, unpriced: Int }
 
 pub fn bill_for(review: Review) -> Bill {
   spec prices = review.materials.prices
@@ -36,11 +37,12 @@ pub fn bill_for(review: Review) -> Bill {
   claim (result.per_dancer - 1) * dancers < result.total <= result.per_dancer * dancers
 
   charges = lines(review).map(line => charge_for(line, review.materials.prices.get(line.item)))
-  total = charges.sum(charge => charge.cost else 0)
+  var total: i128 = 0
+  for charge in charges { total += charge.cost else 0 }
   Bill {
     charges,
     total,
-    per_dancer: total.ceil_div(review.workshop.dancers),
+    per_dancer: (total + review.workshop.dancers - 1) / review.workshop.dancers,
     unpriced: charges.count(charge => charge.cost is none),
   }
 }

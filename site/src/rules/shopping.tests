@@ -1,6 +1,6 @@
 import ./design { Design }
 import ./materials { Materials, blank }
-import ./samples { drawn, drawn_counts, drawn_store, five_plumes, six_rings }
+import ./samples { drawn, drawn_counts, drawn_store, five_plumes, largest_order, six_rings }
 import ./workshop { Workshop }
 
 test "only tips have spares, and they and the wire are rounded up once for the whole group" {
@@ -60,4 +60,14 @@ test "prices never affect the verdict or the order" (
   priced = Review(drawn(seed), Workshop {}, Materials { ..materials, prices })
   expect priced.problems == unpriced.problems and priced.order == unpriced.order
   expect bill_for(priced).unpriced == 0 and bill_for(unpriced).total == 0
+}
+
+test "the largest counts, bundles and prices still add up" {
+  workshop = Workshop { dancers: 1, bundle_size: 1000 }
+  unpriced = Review(largest_order(), workshop, blank)
+  plumes = lines(unpriced).filter(line => line.item is :plume(_, _))
+  prices = Map.of(plumes, line => (line.item, Centavos(10_000_000)))
+  bill = bill_for(Review(largest_order(), workshop, Materials { ..blank, prices }))
+  expect unpriced.order.lots().size == 300
+  expect bill.total == 29_999_997_000_000_000_000 and bill.per_dancer == bill.total
 }
