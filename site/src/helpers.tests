@@ -49,6 +49,11 @@ pub fn add_to_store(tab: BrowserTab, color: Str, feather: Str, length: Int, coun
   tab.click(css("details[open] form button"))
 }
 
+// One color's lines of the dye order.
+pub fn lines_under(tab: BrowserTab, dye: Dye) -> List<Text> {
+  tab.texts(css("table[aria-label='{dye.label} bundles'] tbody tr"))
+}
+
 // In print, the sheet has its verdict and one table of this many rows, none of which is cut off.
 pub fn expect_rows_on_paper(tab: BrowserTab, count: Int) {
   // This is the width of an A4 sheet inside its margins.
@@ -59,7 +64,7 @@ pub fn expect_rows_on_paper(tab: BrowserTab, count: Int) {
   rows = tab.bounding_boxes(css("tbody tr"))
   expect rows.size == count
   expect rows.all(row => row.x >= 0.0 and row.x + row.width <= F64(width))
-  expect tab.texts(css("td")).size == count * tab.count(css("th"))
+  expect tab.texts(css("td")).size == count * tab.texts(css("th")).size
 
   last = rows[count - 1]
   for around in tab.bounding_boxes(css(":has(tbody)")) {

@@ -115,6 +115,24 @@ pub fn Design.clear_paint(edit self) {
   for edit ring in @rings { ring.painted = Map() }
 }
 
+// With none, the line goes back to the page's count.
+pub fn Design.set_own_count(edit self, stock: Stock, count: OwnCount?) {
+  claim @own_counts.get(stock) == count
+  claim every other: Stock {
+    other == stock or @own_counts.get(other) == (old @own_counts).get(other)
+  }
+
+  claim identical(self, Design { ..old self, own_counts: @own_counts })
+
+  if count is some(typed) { @own_counts[stock] = typed } else { @own_counts.swap_remove(stock) }
+}
+
+pub fn parse_own_count(text: Str) -> OwnCount? {
+  digits = text.trim()
+  if digits.size > 7 { return none }
+  OwnCount.of(try digits.parse_digits(10))
+}
+
 pub fn Ring.set_both_ends(edit self, length: Length) {
   (@left_length, @right_length) = (length, length)
 }

@@ -34,8 +34,8 @@ pub fn six_rings() -> Design {
   }
 }
 
-// Every socket that a fan can have, painted to make as many lines as possible, each of which has the
-// largest count.
+// Every socket that a fan can have, painted to make as many lines as possible, each of which has
+// the largest count.
 pub fn largest_order() -> Design {
   feathers = Feather.all[..] + [Feather.pheasant]
   rings = List.filled_by(6, at => Ring {

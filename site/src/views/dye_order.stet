@@ -2,9 +2,13 @@
 import fields
 import extra/data_table { Query, column }
 import ../rules/bundles { Bath, Lot }
+import ../rules/catalog { Stock }
+import ../rules/design { OwnCount, parse_own_count }
 import ../rules/review { Review }
 import ../rules/store { Pile }
+import ../studio
 import ./dyes { Swatch }
+import ./field { Field }
 import ./sheet { Fact, Sheet }
 
 pub view DyeOrder(review: Review) {
@@ -28,17 +32,26 @@ pub view DyeOrder(review: Review) {
       if stored > 0 {
         " Stored plumes are already dyed, and longer ones are cut to size."
       }
+      if order.lots().any(lot => lot.own_count is some(count) and count < lot.bundles) {
+        " Where our count is too few for the group and its spares, the page's is ordered."
+      }
+      <span class="screen-only">
+        " To order another number, type it under Our count. Clear it to go back to the page's."
+      </span>
     </p>
   </Sheet>
 }
 
 data Row {
+  stock: Stock,
   plume: Text,
   per_fan: Int,
   for_group: Int,
   spares: Int,
   stored: List<Pile>,
   size: Int,
+  fewest: Int,
+  own_count: OwnCount?,
   bundles: Int,
 }
 
@@ -46,12 +59,15 @@ pub Row is fields.Fields
 
 fn row_for(lot: Lot) -> Row {
   Row {
+    stock: lot.stock,
     plume: "{lot.stock.feather.label}, {lot.stock.length} cm",
     per_fan: lot.per_fan,
     for_group: lot.for_group,
     spares: lot.spares,
     stored: lot.from_store,
     size: lot.bundle_size,
+    fewest: lot.fewest,
+    own_count: lot.own_count,
     bundles: lot.bundles,
   }
 }
@@ -64,7 +80,8 @@ view BathLots(bath: Bath, shows_store: Bool) {
     column("spares", "Spares", sortable: false),
     column("store", "From the store", numeric: true, cell_class: "wrap", has_data: false),
     column("size", "Bundle size", sortable: false),
-    column("bundles", "Bundles", sortable: false, cell_class: "bundles"),
+    column("bundles", "Bundles", sortable: false, cell_class: "wrap"),
+    column("own_count", "Our count", sortable: false, cell_class: "wrap"),
   ].filter(it => shows_store or it.field != "store")
   live rows = bath.lots.map(row_for)
   live table = data_table.table(@rows, row => row.plume, @columns, Query { page_size: @rows.size })
@@ -86,9 +103,40 @@ view BathLots(bath: Bath, shows_store: Bool) {
               </div>
             }
           }
+          "bundles" => <Bundles row={row}/>
+          "own_count" => <CountField stock={row.stock} count={row.own_count}/>
           else => "{@table.cell_text(row, field).with_commas()}"
         }
       }
     </data_table.Table>
   </section>
+}
+
+view Bundles(row: Row) {
+  is_ours = row.own_count == row.bundles
+
+  <b>
+    if is_ours { "ours: " } {row.bundles.with_commas()}
+  </b>
+  if is_ours {
+    <small>"the page's is {row.fewest.with_commas()}"</small>
+  } else if row.own_count is some(count) {
+    <small class="too-few">"our {count.with_commas()} is too few"</small>
+  }
+}
+
+fn is_count_or_blank(text: Str) -> Bool { text.is_blank() or parse_own_count(text) is not none }
+
+view CountField(stock: Stock, count: OwnCount?) {
+  <div class="count">
+    <Field
+      label="Our count of {stock.dye.label} {stock.feather.name}, {stock.length} cm"
+      unit=""
+      in_use={count.map(it => "{it}") else ""}
+      allowed="a whole number of up to seven digits"
+      allows={is_count_or_blank}
+      on.enter={studio.adjust(it => it.set_own_count(stock, parse_own_count(value)))}
+      on.finish={studio.finish_adjusting()}
+    ></Field>
+  </div>
 }

@@ -1,6 +1,6 @@
 import json
 import test_tabs { BrowserTab, css }
-import ../helpers { add_to_store, enter, expect_rows_on_paper, open_with, unfold }
+import ../helpers { add_to_store, enter, expect_rows_on_paper, lines_under, open_with, unfold }
 import ../rules/catalog { Dye, Feather }
 import ../rules/design { Design, Ring }
 import ../rules/examples
@@ -15,7 +15,8 @@ test "the order lists each color's bundles for eighty dancers and their spares" 
   expect tab.texts(css(".fact"))
     == ["Dancers 80", "Plumes worn 400", "Spares, at 10% 40", "Bundles of 50 10"]
   expect tab.texts(css("h3")) == ["Gold: 6 bundles", "Scarlet: 4 bundles"]
-  expect tab.texts(css("thead tr"))[0] == "Plume In a fan Group Spares Bundle size Bundles"
+  expect tab.texts(css("thead tr"))[0]
+    == "Plume In a fan Group Spares Bundle size Bundles Our count"
   expect tab.texts(css("tbody tr")) == [
     "Ostrich, 40 cm 2 160 16 50 4",
     "Ostrich, 60 cm 1 80 8 50 2",
@@ -44,10 +45,6 @@ test "thousands have commas, in the lines and in the headings" {
   tab.store(:unsent, "workshop", `{"dancers": 5000, "bundle_size": 1}`)
   expect tab.texts(css("h3, tbody tr"))[..2]
     == ["Gold: 16,500 bundles", "Ostrich, 40 cm 2 10,000 1,000 1 11,000"]
-}
-
-fn lines_under(tab: BrowserTab, dye: Dye) -> List<Text> {
-  tab.texts(css("table[aria-label='{dye.label} bundles'] tbody tr"))
 }
 
 test "the order has all six rings, and rings of the same plume share a line" {
@@ -111,7 +108,7 @@ test "each line shows what it takes from the store, and looking uses nothing up"
 
   for _ in 0..2 {
     expect tab.texts(css(".paper thead tr"))[0]
-      == "Plume In a fan Group Spares From the store Bundle size Bundles"
+      == "Plume In a fan Group Spares From the store Bundle size Bundles Our count"
     expect lines_under(tab, :gold)[2..] == [
       "Pheasant, 70 cm 2 160 16 0 50 4",
       "Pheasant, 80 cm 4 320 32 52 of 80 cm 50 6",

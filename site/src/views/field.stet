@@ -1,4 +1,4 @@
-// A field for one of the workshop's numbers.
+// A field for one of the workshop's numbers, or for its own count of bundles.
 import ../rules/entries { Entry }
 import ../studio
 
@@ -10,6 +10,7 @@ pub view Field(
   allowed: Str,
   allows: fn(Str) -> Bool,
   on.enter: Text,
+  on.finish,
   children: view(),
 ) {
   // What's typed stays as it's written until the field is left, or if it's refused, until it's
@@ -34,6 +35,7 @@ pub view Field(
   fn finish() {
     @earlier = none
     if not @is_refused { @typed = none }
+    on.finish()
   }
 
   <label class="setting">
