@@ -60,10 +60,14 @@ tested claim @review.design == @design and @review.workshop == @workshop
 tested claim @review.materials == @materials
 
 var history = undo.History<Design>.new(200)
-var is_adjusting = false
 
-pub live can_undo = @history.can_undo()
-pub live can_redo = @history.can_redo()
+// The design as it was before the drag or typing that's under way. That only makes a step if it
+// ends somewhere else, which a refused count doesn't.
+var adjusted_from: Design? = none
+live has_open_step = @adjusted_from is some(earlier) and earlier != @design
+
+pub live can_undo = @history.can_undo() or @has_open_step
+pub live can_redo = @history.can_redo() and not @has_open_step
 
 pub fn change_workshop(make_change: fn(edit Workshop)) {
   // A tab that was frozen hasn't heard what the others saved.
@@ -118,12 +122,13 @@ pub fn adjust(make_change: fn(edit Design)) {
   if changed != @design { return }
   make_change(edit changed)
   if changed == @design { return }
-  if not @is_adjusting { @history.record(@design) }
-  @is_adjusting = true
+  if @adjusted_from is none { @adjusted_from = @design }
   @saved_design.set(changed)
 }
 
-pub fn finish_adjusting() { @is_adjusting = false }
+pub fn finish_adjusting() {
+  if @adjusted_from.take() is some(earlier) and earlier != @design { @history.record(earlier) }
+}
 
 pub fn undo_change() {
   finish_adjusting()
@@ -140,6 +145,6 @@ pub fn redo_change() {
 }
 
 fn forget_history() {
-  finish_adjusting()
+  @adjusted_from = none
   @history.clear()
 }

@@ -78,6 +78,25 @@ test "anything but a whole number of up to seven digits is refused, on paper too
   }
 }
 
+test "a refused count leaves no step to undo, and takes none from Redo" {
+  set_time_limit(120s)
+  tab = open_with_15()
+  tab.type(gold, "12")
+  tab.click("Undo")
+
+  // Its first seven digits are a count, and take effect on the way.
+  tab.type(violet, "10000000")
+  tab.click("Redo")
+  expect_bundles(tab, "185")
+  tab.type(gold, "1,000")
+  for total in ["182", "178"] {
+    tab.click("Undo")
+    expect_bundles(tab, total)
+  }
+
+  expect tab.is_disabled("Undo")
+}
+
 // Save a copy wrote this before a design had counts.
 const earlier_firebird = `{"name":"Firebird","frame":"shell","rings":[{"feather":"goose","sockets":19,"left_length":24,"center_length":28,"right_length":24,"colors":["white","canary"],"band":1,"edge":"smooth","tip":"crystal","painted":[]},{"feather":"ostrich","sockets":19,"left_length":38,"center_length":48,"right_length":38,"colors":["gold"],"band":1,"edge":"smooth","tip":"bare","painted":[]},{"feather":"ostrich","sockets":29,"left_length":52,"center_length":70,"right_length":52,"colors":["tangerine","scarlet","fuchsia","violet"],"band":4,"edge":"smooth","tip":"bare","painted":[]},{"feather":"pheasant","sockets":29,"left_length":70,"center_length":100,"right_length":70,"colors":["gold","scarlet"],"band":1,"edge":"staggered","tip":"crystal","painted":[]}],"is_symmetrical":true,"lean":8,"trimmings":["medallion","collar"]}`
 
