@@ -78,6 +78,19 @@ test "anything but a whole number of up to seven digits is refused, on paper too
   }
 }
 
+test "a mistake that's typed over a count goes back to it, even if the field wasn't left" {
+  set_time_limit(120s)
+  tab = open_tab("/?show=dye")
+  tab.type(violet, "15.5")
+  expect_bundles(tab, "178")
+  for text in ["15.5", "1,000", "-3", "10000000", "lots"] {
+    tab.type(violet, "15")
+    tab.type(violet, text)
+    expect tab.has_text(css(".refusal"), "It's still 15.")
+    expect_bundles(tab, "182")
+  }
+}
+
 test "a refused count leaves no step to undo, and takes none from Redo" {
   set_time_limit(120s)
   tab = open_with_15()
