@@ -26,6 +26,8 @@ test "no number on the dye order or the shopping list is cut off, on a phone, a 
   enter(tab, "Dancers", "1000")
   tab.type("Price of Ostrich, 60 cm", "99999.99")
   add_to_store(tab, "Gold", "Ostrich", 50, "1200")
+  tab.click("Dye order")
+  tab.type("Our count of Gold ostrich, 60 cm", "9999999")
   (width, is_paper) = each((360, false), (1280, false), (454, true))
   for sheet in ["Dye order", "Shopping list"] {
     tab.set_printing(false)
@@ -36,9 +38,41 @@ test "no number on the dye order or the shopping list is cut off, on a phone, a 
     expect tab.bounding_boxes(css(".paper td"))
       .all(cell => cell.x + cell.width <= paper.x + paper.width + 1.0)
     table = if sheet == "Dye order" { "table[aria-label='Gold bundles']" } else { ".paper table" }
-    for at in 1..=tab.count(css("{table} th")) {
+
+    // The dye order's last column is the field, which isn't printed.
+    unprinted = if is_paper and sheet == "Dye order" { 1 } else { 0 }
+    for at in 1..=tab.count(css("{table} th")) - unprinted {
       expect not tab.overflows_horizontally(css("{table} tbody tr:first-child td:nth-child({at})"))
     }
+  }
+}
+
+test "on a phone or a tablet, each line of the dye order is a card whose cells stand apart" {
+  set_time_limit(120s)
+  tab = open_with(five_plumes(), "dye")
+  tab.store(:unsent, "workshop", `{"dancers": 5000, "bundle_size": 1}`)
+  for color in ["Gold", "Scarlet"] { add_to_store(tab, color, "Ostrich", 80, "1200") }
+  field = "Our count of Scarlet ostrich, 50 cm"
+  row = "table[aria-label='Scarlet bundles'] tbody tr"
+  for (width, count) in [(320, "9999999"), (360, "1000"), (390, "lots"), (820, "10000")] {
+    tab.resize(width, 900)
+    tab.type(field, count)
+    expect not tab.is_visible(css(".paper th")) and not tab.overflows_horizontally(css("html"))
+    expect not tab.overflows_horizontally(field) and tab.bounding_box(field).width >= 90.0
+
+    card = tab.bounding_box(css(row))
+    cells = tab.bounding_boxes(css("{row} td"))
+    expect cells.size == 8 and card.x + card.width <= F64(width)
+    for at, cell in cells {
+      expect not tab.overflows_horizontally(css("{row} td:nth-child({at + 1})"))
+      expect cell.x + cell.width <= card.x + card.width + 1.0
+      for other in cells[..at].filter(other => other.y == cell.y) {
+        expect other.x + other.width + 10.0 <= cell.x
+      }
+    }
+
+    // The plume's name takes one line.
+    expect cells[0].height < 25.0
   }
 }
 

@@ -3,26 +3,54 @@ h3 { --swatch-size: 1.5rem; display: flex; align-items: center; gap: 0.5rem; }
 
 /* The colors' columns line up, but one grows before it would cut off a number. */
 section :global(div table) { table-layout: auto; }
-section :global(thead th) { width: 11%; white-space: normal; }
-section :global(thead th:first-child) { width: 22%; }
-section :global(thead th:nth-last-child(3)) { width: 15%; }
-section :global(thead th:nth-last-child(2)) { width: 19%; }
-section :global(thead th:nth-child(5):nth-last-child(4)) { width: 19%; }
+section :global(thead th) { width: 8%; white-space: normal; }
+section :global(thead th:first-child) { width: 19%; }
+section :global(thead th:nth-child(5):nth-last-child(4)) { width: 14%; }
+section :global(thead th:nth-last-child(3)) { width: 10%; }
+section :global(thead th:nth-last-child(-n + 2)) { width: 16.5%; }
 section :global(td.wrap) { min-width: 0; overflow-wrap: normal; }
-.pile span { white-space: nowrap; }
-small { display: block; font-size: 0.8rem; }
+.pile span, .length { white-space: nowrap; }
+small { display: block; font-size: 0.8rem; text-wrap: balance; }
 .too-few { color: var(--destructive); font-weight: 600; }
 .count { width: 6rem; margin-left: auto; }
 .count :global(.setting span.input) { flex: 1; flex-wrap: nowrap; gap: 0; }
 .count :global(.muted) { display: none; }
 .count :global(input) { text-align: right; }
 
+/* Where the columns wouldn't fit, each line is a card, with a heading over each of its numbers. */
+@media screen {
+  section { container-type: inline-size; }
+
+  @container (max-width: 35rem) {
+    section :global(div :is(table, tbody)) { display: block; }
+    section :global(div thead) { display: none; }
+
+    section :global(tbody tr) {
+      display: grid;
+      grid-template-columns: repeat(4, 1fr);
+      gap: 0.4rem 0.75rem;
+      padding: 0.6rem 0;
+      border-bottom: 1px solid var(--border);
+    }
+
+    section :global(tbody tr td[data-label]) { padding: 0; border: 0; overflow: visible; text-align: left; }
+    section :global(td:first-child) { grid-column: 1 / -1; font-weight: 600; }
+    section :global(td[data-label="From the store"]) { grid-area: 3 / 1 / auto / -1; }
+    section :global(td:nth-last-child(-n + 2)) { grid-column: span 2; }
+
+    section :global(td:not(:first-child)::before) {
+      content: attr(data-label);
+      display: block;
+      color: var(--muted-foreground);
+      font-size: 0.8rem;
+    }
+
+    .count { width: auto; }
+  }
+}
+
 /* Paper has the count that's in use, even while the field holds one that's refused. */
 @media print {
   section :global(tr > :last-child) { display: none; }
 }
 
-@media screen and (max-width: 30rem) {
-  section :global(tr :is(th, td)) { padding-inline: 0.1rem; font-size: 0.75rem; }
-  .pile + .pile { margin-top: 0.3rem; }
-}

@@ -94,7 +94,9 @@ view BathLots(bath: Bath, shows_store: Bool) {
     <data_table.Table table={@table} label="{bath.dye.label} bundles" cards={false}>
       view cell(row, field) {
         match field {
-          "plume" => "{row.plume}"
+          "plume" => {
+            "{row.stock.feather.label}, "<span class="length">"{row.stock.length} cm"</span>
+          }
           "store" => {
             if row.stored.is_empty() { "0" }
             for pile in row.stored key pile.stock.length {
@@ -119,7 +121,7 @@ view Bundles(row: Row) {
     if is_ours { "ours: " } {row.bundles.with_commas()}
   </b>
   if is_ours {
-    <small>"the page's is {row.fewest.with_commas()}"</small>
+    <small>"page's: {row.fewest.with_commas()}"</small>
   } else if row.own_count is some(count) {
     <small class="too-few">"our {count.with_commas()} is too few"</small>
   }

@@ -3,8 +3,8 @@ import ../rules/entries { Entry }
 import ../studio
 
 // `children` is what's written beside it. `allowed` puts the rule of `allows` in words. With
-// `keeps_typed_over`, a mistake that's typed over a number goes back to it, even if the field wasn't
-// left in between.
+// `keeps_typed_over`, a mistake that's typed over a number goes back to it, even if the field
+// wasn't left in between.
 pub view Field(
   label: Str,
   unit: Str,
@@ -49,9 +49,11 @@ pub view Field(
         aria-label={label}
         aria-invalid={@is_refused}
         value={@typed else in_use}
-        on.beforeinput={if keeps_typed_over and event.selection is some((from, to)) and from < to {
-          @earlier = none
-        }}
+        on.beforeinput={
+          if keeps_typed_over and event.selection is some((from, to)) and from < to {
+            @earlier = none
+          }
+        }
         on.input={enter(value)}
         on.change={finish()}
         on.blur={finish()}

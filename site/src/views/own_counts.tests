@@ -6,7 +6,7 @@ with test_tabs
 
 const violet = "Our count of Violet ostrich, 60 cm"
 const gold = "Our count of Gold pheasant, 100 cm"
-const our_violet = "Ostrich, 60 cm 6 480 48 50 ours: 15 the page's is 11"
+const our_violet = "Ostrich, 60 cm 6 480 48 50 ours: 15 page's: 11"
 const the_pages_violet = "Ostrich, 60 cm 6 480 48 50 11"
 
 fn open_with_15() -> BrowserTab {
@@ -150,7 +150,7 @@ test "a count is kept while its line is gone, and while the group changes" {
   tab.click("Change to Violet")
   expect_bundles(tab, "182")
   enter(tab, "Dancers", "40")
-  expect lines_under(tab, :violet) == ["Ostrich, 60 cm 6 240 24 50 ours: 15 the page's is 6"]
+  expect lines_under(tab, :violet) == ["Ostrich, 60 cm 6 240 24 50 ours: 15 page's: 6"]
   expect_bundles(tab, "102")
 }
 
@@ -166,7 +166,7 @@ test "stored plumes that our count doesn't need go to the shorter lines" {
     "Pheasant, 70 cm 2 160 16 0 50 4",
     "Pheasant, 80 cm 4 320 32 60 of 80 cm 142 of 110 cm 50 3",
     "Pheasant, 90 cm 4 320 32 352 of 110 cm 50 0",
-    "Pheasant, 100 cm 5 400 40 0 50 ours: 9 the page's is 0",
+    "Pheasant, 100 cm 5 400 40 0 50 ours: 9 page's: 0",
   ]
   expect_bundles(tab, "165")
   tab.click("Shopping list")
@@ -182,7 +182,7 @@ test "the field keeps the focus when a count takes the store's column away" {
   add_to_store(tab, "Violet", "Ostrich", 60, "600")
   expect tab.is_visible(css(".pile"))
   tab.type(violet, "150")
-  expect lines_under(tab, :violet) == ["Ostrich, 60 cm 6 480 48 50 ours: 150 the page's is 0"]
+  expect lines_under(tab, :violet) == ["Ostrich, 60 cm 6 480 48 50 ours: 150 page's: 0"]
   expect tab.is_focused(violet)
 }
 
@@ -201,7 +201,7 @@ test "a count that's too few for the group is kept and shown, but only ordered w
 
   // Ten bundles are enough for 75 dancers, who need 495 plumes, but 76 need 502.
   enter(tab, "Dancers", "75")
-  expect lines_under(tab, :violet) == ["Ostrich, 60 cm 6 450 45 50 ours: 10 the page's is 10"]
+  expect lines_under(tab, :violet) == ["Ostrich, 60 cm 6 450 45 50 ours: 10 page's: 10"]
   expect not tab.has_text(css(".paper"), why)
   enter(tab, "Dancers", "76")
   expect lines_under(tab, :violet) == ["Ostrich, 60 cm 6 456 46 50 11 our 10 is too few"]
