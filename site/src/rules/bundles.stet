@@ -22,7 +22,7 @@ pub data Lot {
   // What's ordered, which is the workshop's own count unless that's missing or too few.
   bundles: Int,
   from_store: List<Pile>,
-}
+} where bundles >= 0
 
 // The plumes that a lot brings to the bench.
 spec fn supply(lot: Lot) -> Int { lot.bundles * lot.bundle_size + store.total(lot.from_store) }
@@ -45,7 +45,18 @@ pub data Order { baths: List<Bath>, for_group: Int, spares: Int, bundles: Int }
 // The plumes in all of an order's bundles, and those that it takes from the store.
 pub spec fn plumes_ordered(order: Order) -> Int { order.baths.sum(bath => plumes_in(bath.lots)) }
 
-pub fn Order.lots(self) -> List<Lot> { @baths.flat_map(bath => bath.lots) }
+// The bundles on all of an order's lines.
+pub spec fn bundles_ordered(order: Order) -> Int { order.baths.sum(bath => bundles_in(bath.lots)) }
+
+pub fn Order.lots(self) -> List<Lot> {
+  claim every lot: Lot {
+    result.has(lot) == any bath in @baths { bath.lots.has(lot) }
+  }
+
+  claim bundles_in(result) == bundles_ordered(self)
+
+  @baths.flat_map(bath => bath.lots)
+}
 
 pub fn stock_for(plume: Plume) -> Stock {
   claim result.dye == plume.dye and result.feather == plume.feather
@@ -146,6 +157,8 @@ fn lots(
     every earlier in 0..later { result[earlier].stock != result[later].stock }
   }
 
+  claim every lot in result { lot.per_fan > 0 }
+
   // Each lot covers the whole group and its spares, whatever count was typed for it.
   claim every lot in result {
     lot.per_fan == sockets.count(socket => stock_for(socket.plume) == lot.stock)
@@ -188,6 +201,10 @@ fn lots(
 
 fn stocks_used(sockets: [Socket]) -> List<Stock> {
   claim every socket in sockets { result.has(stock_for(socket.plume)) }
+  claim every stock in result {
+    sockets.count(socket => stock_for(socket.plume) == stock) > 0
+  }
+
   claim every later in 0..result.size {
     every earlier in 0..later { result[earlier] != result[later] }
   }
@@ -310,10 +327,15 @@ pub fn order_for(
     }
   }
 
+  // A count for plumes that nobody wears orders nothing.
+  claim every bath in result.baths {
+    every lot in bath.lots { lot.per_fan > 0 }
+  }
+
   // The totals are for the whole fan, and agree with the lines below them.
   claim result.for_group == sockets.size * workshop.dancers
   claim covers(plumes_ordered(result), sockets.size, workshop)
-  claim result.bundles == result.baths.sum(bath => bundles_in(bath.lots))
+  claim result.bundles == bundles_ordered(result)
 
   all = lots(sockets, own_counts, workshop, materials)
   Order {

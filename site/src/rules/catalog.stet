@@ -67,6 +67,11 @@ pub fn Feather.is_sold_in(self, length: Int) -> Bool {
 }
 
 pub fn Feather.sold_lengths(self) -> List<Int> {
+  claim every length: Int { result.has(length) == @is_sold_in(length) }
+  claim every later in 0..result.size {
+    every earlier in 0..later { result[earlier] < result[later] }
+  }
+
   List.filled_by(@longest + 1, length => length).filter(length => @is_sold_in(length))
 }
 

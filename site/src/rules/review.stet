@@ -65,6 +65,7 @@ pub type Review {
   claim dresses_the_group(@order, @sockets, @workshop)
   claim covers(bundles.plumes_ordered(@order), @design.rings.sum(ring => ring.sockets), @workshop)
   claim keeps_to_the_store(@order, @workshop, @materials)
+  claim @order.bundles == bundles.bundles_ordered(@order)
   claim @order == bundles.order_for(@sockets, @design.own_counts, @workshop, @materials)
   // A design is never held back without a reason to show.
   claim @is_ready == @problems.is_empty()

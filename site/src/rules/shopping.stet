@@ -5,6 +5,8 @@ import ./layout
 import ./materials { Centavos }
 import ./review { Review }
 
+part proofs/shopping
+
 // `count` is in bundles for plumes, in meters for wire, and otherwise in pieces. `size` is the
 // plumes in a bundle, or else 1.
 pub data Line { item: Item, count: Int, size: Int = 1 }
@@ -38,11 +40,16 @@ pub fn bill_for(review: Review) -> Bill {
 
   charges = lines(review).map(line => charge_for(line, review.materials.prices.get(line.item)))
   var total: i128 = 0
-  for charge in charges { total += charge.cost else 0 }
+  for at, charge in charges {
+    invariant total == charges[..at].sum(it => it.cost else 0)
+
+    total += charge.cost else 0
+  }
+
   Bill {
     charges,
     total,
-    per_dancer: (total + review.workshop.dancers - 1) / review.workshop.dancers,
+    per_dancer: (total + review.workshop.dancers - 1).floor_div(review.workshop.dancers),
     unpriced: charges.count(charge => charge.cost is none),
   }
 }
@@ -51,16 +58,69 @@ fn charge_for(line: Line, price: Centavos?) -> Charge {
   Charge { line, price, cost: price.map(each => line.count * line.size * each) }
 }
 
+spec fn bundles_bought(all: [Line]) -> Int {
+  all.sum(line => if line.item is :plume(_, _) { line.count } else { 0 })
+}
+
+spec fn bundles_dyed(feather: Feather, length: Int, lots: [Lot]) -> Int {
+  lots.sum(lot => if lot.stock.feather == feather and lot.stock.length == length {
+    lot.bundles
+  } else {
+    0
+  })
+}
+
+// Whether a line of plumes has these lots' bundles of its feather and length, in that feather's
+// size.
+spec fn follows(line: Line, lots: [Lot], review: Review) -> Bool {
+  match line.item {
+    :plume(feather, length) => line.count == bundles_dyed(feather, length, lots)
+      and line.size == review.materials.bundle_size(feather, review.workshop)
+    else => true
+  }
+}
+
 fn lines(review: Review) -> List<Line> {
   claim every line in result { line.count > 0 }
 
-  (design, dancers) = (review.design, review.workshop.dancers)
-  lots = review.order.lots()
+  // The list agrees with the dye order, line by line and in all.
+  claim every line in result { follows(line, review.order.lots(), review) }
+  claim bundles_bought(result) == review.order.bundles
+
+  (plume_lines(review.order.lots(), review) + other_lines(review)).filter(line => line.count > 0)
+}
+
+fn plume_lines(lots: [Lot], review: Review) -> List<Line> {
+  claim every line in result { line.count >= 0 and follows(line, lots, review) }
+  claim bundles_bought(result) == lots.sum(lot => lot.bundles)
+
   var all = List<Line>()
-  for feather in Feather.all {
-    for length in feather.sold_lengths() { all.push(plume_line(feather, length, lots, review)) }
+  for at, feather in Feather.all {
+    invariant every line in all { line.count >= 0 and follows(line, lots, review) }
+    invariant bundles_bought(all)
+      == lots.sum(lot => if Int(lot.stock.feather) < at { lot.bundles } else { 0 })
+
+    all.append(feather_lines(feather, lots, review))
   }
 
+  all
+}
+
+fn feather_lines(feather: Feather, lots: [Lot], review: Review) -> List<Line> {
+  claim every line in result { line.count >= 0 and follows(line, lots, review) }
+  claim bundles_bought(result)
+    == lots.sum(lot => if lot.stock.feather == feather { lot.bundles } else { 0 })
+
+  lengths = feather.sold_lengths()
+  proof lengths_add_up(feather, lengths, lots)
+  lengths.map(length => plume_line(feather, length, lots, review))
+}
+
+fn other_lines(review: Review) -> List<Line> {
+  claim every line in result { line.item is not :plume(_, _) }
+
+  (design, dancers) = (review.design, review.workshop.dancers)
+  var all = List<Line>()
   for tip in Tip.all.filter(tip => tip != :bare) { all.push(tip_line(tip, review)) }
   all.push(Line { item: :socket, count: review.sockets.size * dancers })
   all.push(Line { item: :wire, count: wire_meters(review) })
@@ -69,10 +129,14 @@ fn lines(review: Review) -> List<Line> {
     all.push(Line { item: :trimming(trimming), count: dancers })
   }
 
-  all.filter(line => line.count > 0)
+  all
 }
 
 fn plume_line(feather: Feather, length: Int, lots: [Lot], review: Review) -> Line {
+  claim result.item == :plume(feather, length)
+    and result.count == bundles_dyed(feather, length, lots)
+  claim result.size == review.materials.bundle_size(feather, review.workshop)
+
   alike = lots.filter(lot => lot.stock.feather == feather and lot.stock.length == length)
   Line {
     item: :plume(feather, length),
