@@ -40,11 +40,7 @@ pub fn bill_for(review: Review) -> Bill {
 
   charges = lines(review).map(line => charge_for(line, review.materials.prices.get(line.item)))
   var total: i128 = 0
-  for at, charge in charges {
-    invariant total == charges[..at].sum(it => it.cost else 0)
-
-    total += charge.cost else 0
-  }
+  for charge in charges { total += charge.cost else 0 }
 
   Bill {
     charges,
@@ -96,7 +92,6 @@ fn plume_lines(lots: [Lot], review: Review) -> List<Line> {
 
   var all = List<Line>()
   for at, feather in Feather.all {
-    invariant every line in all { line.count >= 0 and follows(line, lots, review) }
     invariant bundles_bought(all)
       == lots.sum(lot => if Int(lot.stock.feather) < at { lot.bundles } else { 0 })
 

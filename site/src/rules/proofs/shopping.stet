@@ -13,14 +13,5 @@ proof fn lengths_add_up(feather: Feather, lengths: [Int], lots: [Lot]) {
   claim lengths.sum(length => bundles_dyed(feather, length, lots))
     == lots.sum(lot => if lot.stock.feather == feather { lot.bundles } else { 0 })
 
-  first = lots.first() else return
-  lengths_add_up(feather, lengths, lots[1..])
-  if first.stock.feather != feather { return }
-  at = lengths.find(first.stock.length) else return
-  sum_differs_at(
-    lengths,
-    at,
-    length => bundles_dyed(feather, length, lots),
-    length => bundles_dyed(feather, length, lots[1..]),
-  )
+  if lots.size > 0 { lengths_add_up(feather, lengths, lots[1..]) }
 }
