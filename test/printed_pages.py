@@ -85,11 +85,25 @@ def the_largest_order_from_the_fullest_store_is_printed_whole(tab):
     ]
     design = {"name": "Largest", "frame": "sunburst", "is_symmetrical": False, "rings": rings}
     workshop = {"dancers": 5000, "spare_percent": 100, "bundle_size": 1}
+
+    # Some of these counts are too few, and the rest are the largest.
+    counts = [[stock, [9_999_999, 1][at % 2]] for at, stock in enumerate(stocks)]
     for view in ["dye", "shopping"]:
-        for paper in [A4, A5]:
-            pages = printed(tab, view, design, workshop, paper, materials)
+        for paper, own_counts in [(A4, []), (A5, []), (A5, counts)]:
+            pages = printed(tab, view, {**design, "own_counts": own_counts}, workshop, paper, materials)
             expect_on_every_page(pages, "Largest", NOT_READY)
             expect_all_cells(pages, tab)
+
+
+def our_counts_are_printed_with_the_pages(tab):
+    counts = [[{"dye": dye, "feather": "ostrich", "length": 60}, count] for dye, count in [("gold", 15), ("violet", 5)]]
+    rings = [ring("ostrich", 6, 60, [dye]) for dye in ["gold", "violet"]]
+    design = {"name": "Toucan", "frame": "half_moon", "rings": rings, "own_counts": counts}
+    for paper in PAPERS:
+        text = " ".join(page.text() for page in printed(tab, "dye", design, {}, paper))
+        for words in ["Gold: 15 bundles", "ours: 15 page's: 11", "Violet: 11 bundles", "11 our 5 is too few"]:
+            assert words in text, f"{words} isn't in {text}"
+        assert "Our count" not in text
 
 
 def the_first_page_has_the_loads_their_limits_and_the_wind(tab):
@@ -180,6 +194,7 @@ with chromium.open_tab(os.environ["SITE"], seconds=240) as tab:
     overweight_firebird_is_not_ready_on_any_page(tab)
     the_workshops_weights_reach_every_page_of_all_three_sheets(tab)
     the_largest_order_from_the_fullest_store_is_printed_whole(tab)
+    our_counts_are_printed_with_the_pages(tab)
     the_first_page_has_the_loads_their_limits_and_the_wind(tab)
     a_table_that_runs_over_a_page_keeps_all_its_rows(tab)
     the_longest_card_is_printed_whole(tab)

@@ -1,11 +1,11 @@
 import json
 import test_tabs { css, open_blank_tab }
 import ./helpers { add_to_store, enter, open_with, two_tone, unfold }
-import ./rules/catalog { Trimming }
+import ./rules/catalog { Item, Trimming }
 import ./rules/design { Design, Ring }
 import ./rules/examples
-import ./rules/materials { Materials, blank }
-import ./rules/samples { every_stock, five_plumes }
+import ./rules/materials { Centavos, Materials, blank }
+import ./rules/samples { every_stock, five_plumes, largest_order }
 import ./rules/weights { all_materials }
 
 with test_tabs
@@ -146,6 +146,19 @@ test "the largest design, for the largest group, opens in every view" {
 
   // The store leaves 2,660,000 plumes to buy, with 3,660,000 mirrors.
   expect tab.texts(css(".fact dd"))[1] == "at least R$ 632,000,000,000.00"
+}
+
+test "the largest counts on three hundred lines are totaled and priced" {
+  set_time_limit(120s)
+  tab = open_with(largest_order(), "dye")
+  prices = Map.of(every_stock(), it => (Item.plume(it.feather, it.length), Centavos(10_000_000)))
+  tab.store(:unsent, "workshop", `{"dancers": 5000, "bundle_size": 1000}`)
+  tab.store(:unsent, "materials", json.encode(Materials { ..blank, prices }))
+  expect tab.texts(css(".fact:last-child dd, .figures > :last-child dd"))
+    == ["2,999,999,700", "2,999,999,700"]
+  tab.click("Shopping list")
+  expect tab.texts(css(".fact dd"))[1..]
+    == ["at least R$ 299,999,970,000,000,000.00", "at least R$ 59,999,994,000,000.00"]
 }
 
 test "a damaged save, or an address that's wrong, still opens the page" {

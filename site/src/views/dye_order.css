@@ -4,10 +4,10 @@ h3 { --swatch-size: 1.5rem; display: flex; align-items: center; gap: 0.5rem; }
 /* The colors' columns line up, but one grows before it would cut off a number. */
 section :global(div table) { table-layout: auto; }
 section :global(thead th) { width: 8%; white-space: normal; }
-section :global(thead th:first-child) { width: 19%; }
-section :global(thead th:nth-child(5):nth-last-child(4)) { width: 14%; }
+section :global(thead th:first-child) { width: 22%; }
+section :global(thead th:nth-child(5):nth-last-child(4)) { width: 13%; }
 section :global(thead th:nth-last-child(3)) { width: 10%; }
-section :global(thead th:nth-last-child(-n + 2)) { width: 16.5%; }
+section :global(thead th:nth-last-child(-n + 2)) { width: 15.5%; }
 section :global(td.wrap) { min-width: 0; overflow-wrap: normal; }
 .pile span, .length { white-space: nowrap; }
 small { display: block; font-size: 0.8rem; text-wrap: balance; }
