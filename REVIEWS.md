@@ -36,3 +36,45 @@ With Weights unfolded it's the same, except that the focus jumps to the weight. 
 - **The dye order** on a phone and a small laptop, and as a PDF on A5.
 
 I didn't try another browser or a touch screen, and only read the code for the physics and the gaps.
+
+## 2027-01-08, a second review, of commit 83b97bf
+
+I looked where the review above didn't: touch, the editors, the pictures, the physics and the gaps. I found two more bugs, both on a phone. Everything here was seen on the built page in Chromium, with its emulation of a phone's screen and touch.
+
+**The Ctrl+Z bug above is still there, and isn't only on the dye order.** Lower the weight limit to 4 kg, click in the design's name or in a price, and press Ctrl+Z once. The limit is 5 kg again, and Firebird, at 4.07 kg, is ready.
+
+### Bug 1: scrolling with a finger that lands on a slider changes the design and its order
+
+**Input.** Open Firebird on a touch screen of 390 by 844, and scroll until ring 1's sliders show. Put a finger near the right end of Center length's track, away from its knob, and swipe 200 pixels straight up to scroll on.
+
+**The right answer.** The page scrolls, and the design stays as it was, with a center of 28 cm and 178 bundles. Nobody slid or tapped anything. The same swipe from a color or from a ring's remove button only scrolls.
+
+**What it did.** The page scrolled, and the center became 34 cm. The order had 180 bundles and was still "Ready to make". There was no notice, and the slider ended up hidden behind the dancer. Undo brings the 28 back, but its button is off the screen. After a reload the 34 is there for good.
+
+In the same way, Plumes went from 19 to 57, End length from 24 to 34 cm, Stripe width from 1 to 8, and Lean back from 8° to 28°. A plain slider does this in Chromium too, but here it's saved at once, and the sliders lie across the part of the screen that's used to scroll.
+
+### Bug 2: a phone that's held sideways has no dancer, and no picture of the avenue
+
+**Input.** Open the page on a touch screen of 844 by 390, and look at Dancer and at Avenue.
+
+**The right answer.** Both pictures show, as they do when that phone is upright. SPEC.md says that "a rotating figure wears the result".
+
+**What it did.** Both pictures were 0 pixels tall. The first screen has Pause and "Drag the dancer to turn her", but no dancer, and scrolling doesn't find her. The dye order is read through a slot 74 pixels tall. At 915 by 412 the dancer's picture is 33 pixels tall, and the avenue's is still 0. At 740 by 360 both show.
+
+### For the owner to decide
+
+- **Should the trimmings and the frame pull harder as the fan leans?** README.md names this gap, as "How hard each of those pulls". The fairy lights pull 174 g at 0° and at 30°, though they're drawn among the plumes. Give Flamingo lights, a lean of 30° and a pull limit of 3.75 kg, and it's ready at 3.60 kg. If all of the lights' weight were where the bulbs are drawn, it would pull about 3.92 kg.
+- **Should painted plumes stay where they were put when a ring's count changes?** Paint the two end plumes of Moon queen's ring 1, allow gaps of 2 cm, and fill the gaps. They move from 140° to 87.5°, and the page only says "Added 12 plumes". A painted center plume also drops off the card while its ring's count is even.
+- **Should turning symmetry on keep the left half's colors?** README.md says that it "mirrors the left half", but also that colors then run outward from the center. So Rainbow wave's left half is reversed: L16 of ring 2 goes from scarlet to lime, and L1 from lime to scarlet.
+- **Should each page of the assembly card name its ring?** Print Moon queen on A4 with symmetry off. Page 3 has nine sockets, from R12 on, with no ring, feather or tip. That matters if pages go to different benches.
+
+### What I tried, and found right
+
+- **The load, the width and the gaps** of 120 random designs, against measurements of the drawn silhouette, by README.md's physics. Weight agreed to 12 g, pull to about 2%, and width to about a centimeter. The widest gap agreed too, except at the first ring's roots, where a quill is thinner than a pixel. The Load view's rows add up for six rings with every trimming.
+- **Fill the gaps,** on 25 changed examples. Each ended with no gaps, and ready.
+- **The editors:** Undo while a ring or a color is being moved, double clicks, every feather and back, and accents in a name. By touch, I painted, pinched, panned, moved a ring and used the menus.
+- **Files:** twelve odd names, saved and opened again, and eleven odd files, up to 50 MB. Each file opened or was refused with a message.
+- **A tab that was frozen, or reached by Back,** showed the limit and the design that another tab had saved meanwhile.
+- **Size:** the avenue with 5,000 dancers opened in under a second. The script's memory went from 9 to 11 MB over 72 changes of view, with 366 plumes.
+
+I didn't try a real phone, another browser or a screen reader.
