@@ -54,6 +54,11 @@ pub fn lines_under(tab: BrowserTab, dye: Dye) -> List<Text> {
   tab.texts(css("table[aria-label='{dye.label} bundles'] tbody tr"))
 }
 
+// The order's total and the Bundles figure.
+pub fn expect_bundles(tab: BrowserTab, total: Str) {
+  expect tab.texts(css(".fact:last-child dd, .figures > :last-child dd")) == [total, total]
+}
+
 // In print, the sheet has its verdict and one table of this many rows, none of which is cut off.
 pub fn expect_rows_on_paper(tab: BrowserTab, count: Int) {
   // This is the width of an A4 sheet inside its margins.

@@ -1,6 +1,6 @@
 // The workshop's own counts of bundles, as they're typed on the dye order.
 import test_tabs { BrowserTab, css, open_tab }
-import ../helpers { add_to_store, enter, lines_under, open_example }
+import ../helpers { add_to_store, enter, expect_bundles, lines_under, open_example }
 
 with test_tabs
 
@@ -14,11 +14,6 @@ fn open_with_15() -> BrowserTab {
   tab.type(violet, "15")
   tab.press("tab")
   tab
-}
-
-// The order's total and the Bundles figure.
-fn expect_bundles(tab: BrowserTab, total: Str) {
-  expect tab.texts(css(".fact:last-child dd, .figures > :last-child dd")) == [total, total]
 }
 
 fn to_buy(tab: BrowserTab) -> List<Text> { tab.texts(css(".paper tbody tr")) }
