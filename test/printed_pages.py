@@ -1,12 +1,11 @@
 #!/usr/bin/env python3
 """Prints the page to PDF, and reads each page back. A page test can't, since it has no page breaks."""
-import json
 import os
 import random
 import sys
 
 sys.dont_write_bytecode = True
-from printing import chromium, pdf
+from support import chromium, pdf
 
 A4 = (8.27, 11.69)
 A5 = (5.83, 8.27)
@@ -28,7 +27,7 @@ def printed(tab, view, design, workshop, paper=A4, materials=None):
     tab.evaluate("localStorage.clear()")
     for key, value in [("design", design), ("workshop", workshop), ("materials", materials)]:
         if value:
-            tab.evaluate(f"localStorage['stet-account/:unsent/{key}'] = {json.dumps(json.dumps(value))}")
+            tab.save(key, value)
     tab.visit(f"/?show={view}", until=".stage")
     return pdf.pages(tab.pdf(paper))
 

@@ -50,6 +50,20 @@ class Tab:
     def texts(self, selector):
         return self.evaluate(f"[...document.querySelectorAll({json.dumps(selector)})].map(it => it.innerText)")
 
+    def on(self, selector, script):
+        """Evaluates the script with the first match as `it`."""
+        return self.evaluate(f"(it => {script})(document.querySelector({json.dumps(selector)}))")
+
+    def saved(self, key):
+        return json.loads(self.evaluate(f"localStorage['stet-account/:unsent/{key}']") or "null")
+
+    def save(self, key, value):
+        self.evaluate(f"localStorage['stet-account/:unsent/{key}'] = {json.dumps(json.dumps(value))}")
+
+    def press(self, key, code, **details):
+        for kind, more in [("keyDown", details), ("keyUp", {})]:
+            self.call("Input.dispatchKeyEvent", type=kind, key=key, windowsVirtualKeyCode=code, **more)
+
     def pdf(self, inches):
         reply = self.call("Page.printToPDF", paperWidth=inches[0], paperHeight=inches[1])
         return base64.b64decode(reply["data"])
