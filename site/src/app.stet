@@ -4,6 +4,7 @@ import widgets/toasts
 import widgets/tooltips
 import ./rules/shelf
 import ./studio
+import ./undo_keys
 import ./views/checks { Checks }
 import ./views/editor { Editor }
 import ./views/running_head { RunningHead }
@@ -24,6 +25,7 @@ view Page(edit show: Showing = :dancer) at "/" {
   var listener = shortcuts.Listener()
 
   fn press(key: KeyEvent) {
+    if undo_keys.is_in_workshops_field() { return }
     shortcut = @listener.press(key, commands) else return
     match shortcut {
       :undo => studio.undo_change()
@@ -31,7 +33,7 @@ view Page(edit show: Showing = :dancer) at "/" {
     }
   }
 
-  <div class="app dark" on.keydown={press(event)}>
+  <div class="app dark" on.keydown={press(event)} on.mount={undo_keys.confine_browsers_undo()}>
     <RunningHead review={studio.review}/>
     <TopBar/>
     if studio.is_design_lost {

@@ -1,4 +1,3 @@
-// The browser has an Undo of its own, with one history for all of a page's fields.
 import test_tabs { BrowserTab, css, open_tab }
 import ./helpers { enter, expect_bundles, weigh }
 

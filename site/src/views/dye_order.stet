@@ -138,6 +138,7 @@ view CountField(stock: Stock, count: OwnCount?) {
       allowed="a whole number of up to seven digits"
       allows={is_count_or_blank}
       keeps_typed_over={true}
+      edits_design={true}
       on.enter={studio.adjust(it => it.set_own_count(stock, parse_own_count(value)))}
       on.finish={studio.finish_adjusting()}
     ></Field>

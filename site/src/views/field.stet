@@ -4,7 +4,7 @@ import ../studio
 
 // `children` is what's written beside it. `allowed` puts the rule of `allows` in words. With
 // `keeps_typed_over`, a mistake that's typed over a number goes back to it, even if the field
-// wasn't left in between.
+// wasn't left in between. The field is the workshop's, for undo_keys, unless it `edits_design`.
 pub view Field(
   label: Str,
   unit: Str,
@@ -12,6 +12,7 @@ pub view Field(
   allowed: Str,
   allows: fn(Str) -> Bool,
   keeps_typed_over: Bool = false,
+  edits_design: Bool = false,
   on.enter: Text,
   on.finish,
   children: view(),
@@ -41,7 +42,7 @@ pub view Field(
     on.finish()
   }
 
-  <label class="setting">
+  <label class="setting" data-workshop={if edits_design { none } else { "" }}>
     children()
     <span class="input">
       <input

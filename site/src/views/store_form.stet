@@ -81,7 +81,7 @@ view NewStock() {
     @count = ""
   }
 
-  <form on.submit={add()}>
+  <form data-workshop="" on.submit={add()}>
     <label>
       "Color"
       <select aria-label="Stored color" value={edit @dye}>
