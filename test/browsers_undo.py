@@ -37,14 +37,10 @@ WAYS = {
 }
 
 
-def choose_tab(tab, label):
-    tab.evaluate(f"[...document.querySelectorAll('[role=tab]')].find(it => it.innerText == '{label}').click()")
-
-
 def go_to(tab, place):
     """Unfolding one part of the materials folds the others, and a sheet takes the other's place."""
     if place.startswith(("Price", "Our count")):
-        choose_tab(tab, "Shopping list" if place.startswith("Price") else "Dye order")
+        tab.choose_tab("Shopping list" if place.startswith("Price") else "Dye order")
     tab.on(f"[aria-label='{place}']", "{ (it.closest('details') ?? {}).open = true; it.focus() }")
     assert tab.evaluate("document.activeElement.ariaLabel") == place
 
@@ -60,7 +56,7 @@ def begin(tab):
     store = [[{"dye": "gold", "feather": "goose", "length": 20}, 500]]
     tab.save("materials", {"weights": [], "bundle_sizes": [], "store": store, "prices": [], "is_stand_in": False})
     tab.visit("/?show=dye", until=".stage")
-    choose_tab(tab, "Workshop")
+    tab.choose_tab("Workshop")
 
 
 def type_in(tab, place, number):

@@ -36,7 +36,7 @@ class Tab:
                 return reply["result"]
 
     def evaluate(self, script):
-        reply = self.call("Runtime.evaluate", expression=script, returnByValue=True)
+        reply = self.call("Runtime.evaluate", expression=script, returnByValue=True, awaitPromise=True)
         assert "exceptionDetails" not in reply, reply
         return reply["result"].get("value")
 
@@ -59,6 +59,17 @@ class Tab:
 
     def save(self, key, value):
         self.evaluate(f"localStorage['stet-account/:unsent/{key}'] = {json.dumps(json.dumps(value))}")
+
+    def settle(self):
+        self.evaluate("new Promise(done => requestAnimationFrame(() => requestAnimationFrame(() => done())))")
+
+    def resize(self, width, height, has_touch=False):
+        self.call("Emulation.setDeviceMetricsOverride", width=width, height=height, deviceScaleFactor=1, mobile=has_touch)
+        self.call("Emulation.setTouchEmulationEnabled", enabled=has_touch, maxTouchPoints=2)
+        self.settle()
+
+    def choose_tab(self, label):
+        self.evaluate(f"[...document.querySelectorAll('[role=tab]')].find(it => it.innerText == '{label}').click()")
 
     def press(self, key, code, **details):
         for kind, more in [("keyDown", details), ("keyUp", {})]:
