@@ -130,6 +130,12 @@ pub fn finish_adjusting() {
   if @adjusted_from.take() is some(earlier) and earlier != @design { @history.record(earlier) }
 }
 
+// Takes back the drag that's under way, and leaves Undo and Redo as they were before it.
+pub fn cancel_adjusting() {
+  @saved_design.read_again()
+  if @adjusted_from.take() is some(earlier) { @saved_design.set(earlier) }
+}
+
 pub fn undo_change() {
   finish_adjusting()
   @saved_design.read_again()
