@@ -1,8 +1,9 @@
 import json
 import random
-import test_tabs { BrowserTab, css, open_tab }
+import test_tabs { BrowserTab, css, open_tab, role }
 import ../helpers {
-  drawn_colors, earlier_names, enter, open_example, open_with, open_with_two_put_aside,
+  drawn_colors, earlier_names, enter, expect_bundles, open_example, open_with,
+  open_with_two_put_aside,
 }
 import ../rules/design { Design }
 import ../rules/examples
@@ -225,4 +226,45 @@ test "a removal from a list that can no longer be read says so" {
 fn is_kept(tab: BrowserTab, design: Design) -> Bool {
   tab.stored_keys(:unsent)
     .any(key => tab.stored(:unsent, key)?.contains(json.encode(design)) == true)
+}
+
+const violet = "Our count of Violet ostrich, 60 cm"
+
+test "a design that can't be put aside is only replaced after a yes" {
+  set_time_limit(120s)
+  tab = open_tab("/?show=dye")
+  tab.type(violet, "15")
+  tab.set_storage_full(true)
+  for _ in 0..2 {
+    open_example(tab, "Amazon")
+    expect tab.is_visible("Open Amazon and lose Firebird?")
+    tab.click("Cancel")
+    expect tab.value("Design name") == "Firebird" and earlier_names(tab) == []
+    expect_bundles(tab, "182")
+    tab.reload()
+  }
+
+  open_example(tab, "Amazon")
+  tab.click("Open anyway")
+  expect tab.value("Design name") == "Amazon"
+  expect_bundles(tab, "203")
+}
+
+test "nothing is asked if there's room, or if the design needs no keeping" {
+  tab = open_tab("/?show=dye")
+  if each(true, false) { tab.type(violet, "15") } else { tab.set_storage_full(true) }
+  open_example(tab, "Amazon")
+  expect not tab.is_visible(role(:dialog)) and tab.value("Design name") == "Amazon"
+  expect_bundles(tab, "203")
+}
+
+test "the notice names the design that Undo brings back, even if this tab missed a save" {
+  tab = open_with(examples.firebird)
+  tab.type("Design name", "Toucan")
+  macaw = Design { ..examples.firebird, name: "Macaw" }
+  tab.store(:unsent, "design", json.encode(macaw), is_heard: false)
+  open_example(tab, "Amazon")
+  expect tab.is_visible("Opened Amazon. Undo brings back Macaw.")
+  tab.click("Undo")
+  expect tab.value("Design name") == "Macaw"
 }
