@@ -105,6 +105,16 @@ pub fn open_example(tab: BrowserTab, name: Str) {
   tab.click(name)
 }
 
+pub fn choose_file(tab: BrowserTab, text: Str) {
+  tab.add_file("fan.json", "application/json", text.bytes)
+  tab.type(css("input[type=file]"), "fan.json")
+}
+
+pub fn is_kept(tab: BrowserTab, design: Design) -> Bool {
+  tab.stored_keys(:unsent)
+    .any(key => tab.stored(:unsent, key)?.contains(json.encode(design)) == true)
+}
+
 // Leaves Flamingo in use, with Firebird put aside as Toucan and then Amazon as Macaw.
 pub fn open_with_two_put_aside() -> BrowserTab {
   tab = open_tab("/?show=silhouette")

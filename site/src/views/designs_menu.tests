@@ -2,7 +2,7 @@ import json
 import random
 import test_tabs { BrowserTab, css, open_tab, role }
 import ../helpers {
-  drawn_colors, earlier_names, enter, expect_bundles, open_example, open_with,
+  choose_file, drawn_colors, earlier_names, enter, expect_bundles, is_kept, open_example, open_with,
   open_with_two_put_aside,
 }
 import ../rules/design { Design }
@@ -10,11 +10,6 @@ import ../rules/examples
 import ../rules/samples { five_plumes }
 
 with test_tabs
-
-fn choose_file(tab: BrowserTab, text: Str) {
-  tab.add_file("fan.json", "application/json", text.bytes)
-  tab.type(css("input[type=file]"), "fan.json")
-}
 
 test "an example replaces the design but not the workshop, and can be undone" {
   tab = open_with(five_plumes())
@@ -221,11 +216,6 @@ test "a removal from a list that can no longer be read says so" {
   choose_to_remove(tab, 1)
   tab.click("Remove")
   expect saved_shelf(tab) == namesakes[1..] and tab.has_text(css(".lost"), "earlier designs")
-}
-
-fn is_kept(tab: BrowserTab, design: Design) -> Bool {
-  tab.stored_keys(:unsent)
-    .any(key => tab.stored(:unsent, key)?.contains(json.encode(design)) == true)
 }
 
 const violet = "Our count of Violet ostrich, 60 cm"
