@@ -1,4 +1,5 @@
 // The page's state: the design, its history and the workshop's facts.
+import json
 import storage
 import extra/undo
 import ./rules/design { Design }
@@ -7,6 +8,8 @@ import ./rules/materials { Materials, blank }
 import ./rules/review { Review }
 import ./rules/shelf
 import ./rules/workshop { Workshop }
+
+const shelf_key = "shelf"
 
 // Earlier versions of the page saved here. These are only read, until there's a newer save.
 live old_design = storage.slot("design", examples.firebird)
@@ -22,7 +25,7 @@ live saved_workshop = storage.slot("workshop", @old_workshop.value, area: :unsen
 // These have a slot of their own, so that a tab with an earlier version of the page can't drop them
 // as it saves the workshop, and damage to them doesn't cost the limits.
 live saved_materials = storage.slot("materials", blank, area: :unsent)
-live saved_shelf = storage.slot("shelf", List<Design>(), area: :unsent)
+live saved_shelf = storage.slot(shelf_key, List<Design>(), area: :unsent)
 
 pub live is_design_lost =
   @saved_design.found is none and (@saved_design.is_unreadable or @old_design.is_unreadable)
@@ -90,12 +93,50 @@ pub fn change_materials(make_change: fn(edit Materials)) {
   @saved_materials.set(changed)
 }
 
-// Undo doesn't outlast a reload, so the design that this replaces goes on the shelf.
-pub fn open(opened: Design) {
+// The design in use, even if another tab's save of it was missed.
+pub fn latest_design() -> Design {
   @saved_design.read_again()
-  replaced = @design
+  @design
+}
+
+// Undo doesn't outlast a reload, so a design goes on the shelf before it's replaced. This returns
+// false, and changes nothing, if a reload would lose it all the same.
+pub fn try_to_keep(design: Design) -> Bool {
+  if not is_kept(design) and has_room_for(design) {
+    @saved_shelf.read_again()
+    listed = copy @earlier_designs
+    change_shelf(it => shelf.put_aside(edit it, design))
+    if @saved_shelf.has_failed { change_shelf(it => it = listed) }
+  }
+
+  is_kept(design)
+}
+
+// The slot would also list what it couldn't save, so this reads the storage itself.
+fn is_kept(design: Design) -> Bool {
+  saved = json.try_decode<List<Design>>(Storage.get(:unsent, shelf_key) else "[]")
+  examples.all.has(design) or saved?.has(design) == true
+}
+
+// This tries a spare key, since a slot whose first save fails goes on saying so.
+fn has_room_for(design: Design) -> Bool {
+  fits = Storage.set(:local, "room for a design", "[{json.encode(design)}]")
+  _ = Storage.set(:local, "room for a design", none)
+  fits
+}
+
+// Returns false, and changes nothing, if another tab's design has taken the place of `replaced`.
+pub fn open(opened: Design, replaced: Design) -> Bool {
+  if latest_design() != replaced { return false }
+
+  // One that couldn't be kept is still listed until a reload, and saved if room turns up.
   change_shelf(it => shelf.put_aside(edit it, replaced))
-  change(it => it = opened)
+  finish_adjusting()
+  @history.record(replaced)
+
+  // After a failed save this tab can't hear the others, and `set` would erase their design.
+  @saved_design.change(it => it = opened)
+  true
 }
 
 pub fn remove_earlier(design: Design) { change_shelf(it => shelf.remove(edit it, design)) }

@@ -297,6 +297,7 @@ test "designs that are put aside stay listed while the browser can't save them" 
   for (name, example) in [("Ibis", "Amazon"), ("Heron", "Moon queen")] {
     tab.type("Design name", name)
     open_example(tab, example)
+    tab.click("Open anyway")
   }
 
   expect earlier_names(tab) == ["Heron", "Ibis", "Macaw", "Toucan"]

@@ -64,10 +64,29 @@ action ask_to_remove(design: Design) {
   if is_sure { studio.remove_earlier(design) }
 }
 
-fn open(design: Design) {
-  if design == studio.design { return }
-  toasts.show("Opened {design.title()}. Undo brings back {studio.design.title()}.")
-  studio.open(design)
+action open(design: Design) {
+  queue if running
+
+  // This starts over if another tab changes the design while the question is open.
+  loop {
+    mine = studio.latest_design()
+    if mine == design { return }
+    if not studio.try_to_keep(mine) {
+      is_sure = await dialog.confirm(
+        "Open {design.title()} and lose {mine.title()}?",
+        detail: "This browser can't save it under Earlier designs. To keep it, cancel and use Save a copy.",
+        accept: "Open anyway",
+        is_destructive: true,
+      )
+
+      if not is_sure { return }
+    }
+
+    if studio.open(design, mine) {
+      toasts.show("Opened {design.title()}. Undo brings back {mine.title()}.")
+      return
+    }
+  }
 }
 
 action open_file(file: File) {
