@@ -83,8 +83,8 @@
   .editor { grid-row: span 2; }
 }
 
-/* On a phone, the page scrolls, and the dancer stays in view above the controls. */
-@media screen and (max-width: 50rem) {
+/* On a phone, whichever way it's held, the page scrolls. */
+@media screen and (max-width: 50rem), screen and (max-width: 60rem) and (max-height: 30rem) {
   .app { height: auto; min-height: 100dvh; }
   .workbench { display: flex; flex-direction: column; }
   .stage { order: -1; min-height: 60svh; }
@@ -92,9 +92,18 @@
   .stage [role="tab"] { font-size: 0.8rem; }
 }
 
+/* Upright, the dancer stays in view above the controls. */
 @media screen and (max-width: 50rem) and (orientation: portrait) {
   .stage:has(.turntable) { position: sticky; top: 0; z-index: 2; min-height: 48svh; }
   html:has(.turntable) { scroll-padding-top: 50svh; }
+}
+
+/* Sideways, a picture takes what the screen has left between the tabs and its own buttons. */
+@media screen and (35rem < width <= 60rem) and (max-height: 30rem) {
+  .stage { --picture-height: max(200px, 100svh - 8rem); }
+  .stage .report .figure { flex-basis: 100%; min-height: 0; }
+  .stage-bar .narrow-only { display: inline-flex; }
+  .top-bar .wide-only { display: none; }
 }
 
 @media print {

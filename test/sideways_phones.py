@@ -47,13 +47,16 @@ def every_view_can_be_seen_and_used(tab, screen):
             assert seen["height"] >= 200 and seen["is_whole"] and seen["is_in_front"], f"{where}: {seen}"
         assert not tab.evaluate(UNREACHABLE), f"{where}: {tab.evaluate(UNREACHABLE)}"
         assert tab.evaluate("document.documentElement.scrollWidth") <= screen[0], where
+        assert tab.on(".name", "it.clientWidth") >= 100, where
 
 
 with chromium.open_tab(os.environ["SITE"], seconds=300) as tab:
     tab.visit("/?show=dye", until=".stage")
     lot = random.Random(1)
-    named = [(640, 360), (844, 390), (915, 412), (932, 430)]
-    for screen in named:
+
+    # An earlier design adds a button to the top bar.
+    tab.save("shelf", [BALD])
+    for screen in [(640, 360), (812, 375), (844, 390), (915, 412), (932, 430)]:
         every_view_can_be_seen_and_used(tab, screen)
 
     # Damaged earlier designs add a warning above the views.

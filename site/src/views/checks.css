@@ -48,7 +48,8 @@ dd { margin: 0; font-size: 1.05rem; font-weight: 600; font-variant-numeric: tabu
   .outcome, .figures { grid-column: 1 / -1; }
 }
 
-@media (50rem < width <= 70rem) {
+/* A phone that's held sideways can be this wide too, but there the page scrolls. */
+@media (50rem < width <= 70rem) and (not ((width <= 60rem) and (height <= 30rem))) {
   .checks { max-height: 38dvh; }
   .figures { columns: 2; column-gap: 1.5rem; }
   .figures div { padding: 0.25rem 0; }

@@ -1,4 +1,4 @@
-.table-top { position: relative; flex: 1; min-height: 12rem; }
+.table-top { position: relative; flex: 1; min-height: var(--picture-height, 12rem); }
 .table-top > :global(*) { position: absolute; inset: 0; }
 .table-top :global(.zoomable-frame) { background: none; }
 .hint { flex-basis: 100%; max-width: none; }
