@@ -1,4 +1,4 @@
-"""Reads the text of each page of a PDF. It only knows what Chromium writes."""
+"""Reads the text and the pictures of each page of a PDF. It only knows what Chromium writes."""
 import re
 import unicodedata
 import zlib
@@ -14,8 +14,24 @@ class Run:
 
 
 @dataclass
+class Picture:
+    """A bitmap's width and height in pixels, and its edges on the page, in points."""
+    pixels: tuple
+    left: float
+    right: float
+    bottom: float
+    top: float
+    is_cut_off: bool
+
+    def stretch(self):
+        """This is 1 in its true proportions, and more if it's too tall."""
+        return (self.top - self.bottom) / (self.right - self.left) * self.pixels[0] / self.pixels[1]
+
+
+@dataclass
 class Page:
     runs: list
+    pictures: list = ()
 
     def text(self):
         return tidy(" ".join(run.text for run in self.runs))
@@ -45,9 +61,15 @@ def pages(pdf):
         if kids := re.search(r"/Kids \[(.*?)\]", node, re.S):
             return [page for kid in re.findall(r"(\d+) 0 R", kids[1]) for page in under(objects[kid])]
         fonts = {name: glyphs(stream(objects[at], "ToUnicode")) for name, at in re.findall(r"(/F\d+) (\d+) 0 R", node)}
-        return [Page(runs(stream(node, "Contents"), fonts))]
+        drawn = {name: objects[at] for name, at in re.findall(r"(/X\d+) (\d+) 0 R", node)}
+        bitmaps = {name: pixels(body) for name, body in drawn.items() if "/Subtype /Image" in body}
+        return [read_page(stream(node, "Contents"), fonts, bitmaps)]
 
     return under(objects[re.search(rb"/Pages (\d+) 0 R", pdf)[1].decode()])
+
+
+def pixels(bitmap):
+    return tuple(int(re.search(rf"/{side} (\d+)", bitmap)[1]) for side in ["Width", "Height"])
 
 
 def glyphs(cmap):
@@ -66,9 +88,9 @@ def moved(x, y, transforms):
     return x, y
 
 
-def runs(content, fonts):
+def read_page(content, fonts, bitmaps):
     """Leaves out text that starts outside a rectangle that clips it, since that isn't printed."""
-    found, saved, transforms, clips = [], [], [], []
+    found, pictures, saved, transforms, clips = [], [], [], [], []
     for line in content.splitlines():
         match line.split():
             case ["q"]:
@@ -84,6 +106,10 @@ def runs(content, fonts):
                 box = None
             case ["W" | "W*", "n"] if box:
                 clips = clips + [box]
+            case [name, "Do"] if name in bitmaps:
+                (left, right), (bottom, top) = [sorted(ends) for ends in zip(moved(0, 0, transforms), moved(1, 1, transforms))]
+                overhangs = [max(xs[0] - left, right - xs[1], ys[0] - bottom, top - ys[1]) for xs, ys in clips]
+                pictures.append(Picture(bitmaps[name], left, right, bottom, top, any(it > 1 for it in overhangs)))
             case [name, _, "Tf"]:
                 font = fonts[name]
             case [*_, x, y, "Tm"]:
@@ -93,4 +119,4 @@ def runs(content, fonts):
             case [*_, codes, "Tj"]:
                 digits = len(next(iter(font)))
                 run.text += "".join(font.get(code, "?") for code in re.findall(rf"\w{{{digits}}}", codes))
-    return found
+    return Page(found, pictures)
