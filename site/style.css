@@ -102,6 +102,7 @@
 @media screen and (35rem < width <= 60rem) and (max-height: 30rem) {
   .stage { --picture-height: max(200px, 100svh - 8rem); }
   .stage .report .figure { flex-basis: 100%; min-height: 0; }
+  .figure .picture { max-width: 22rem; margin-inline: auto; }
   .stage-bar .narrow-only { display: inline-flex; }
   .top-bar .wide-only { display: none; }
 }
