@@ -1,5 +1,7 @@
 # Reviews
 
+The bugs below have since been fixed. README.md has what the owner has settled.
+
 ## 2027-01-08, of commit 4ad08fb
 
 I found one bug. Everything here was seen on the built page in Chromium, with the keyboard and the mouse.
