@@ -14,6 +14,7 @@ import ./views/top_bar { TopBar }
 // A slip can't cost a design.
 claim before shelf.remove(_, _) { dialog.confirm returned true }
 
+// Nor can opening another.
 claim before studio.open(_, replaced) {
   studio.try_to_keep(replaced) returned true or dialog.confirm returned true
 }

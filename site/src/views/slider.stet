@@ -4,8 +4,8 @@ import ../studio
 const least_slide = 16.0
 
 // The browser moves the knob as soon as a finger lands, before it knows whether that's to scroll.
-// So a finger that has only landed holds its amount back. `top` is where the slider then was.
-data Landing { x: F64, y: F64, top: F64, amount: Int? = none }
+// So a finger that has only landed holds its amount back. `top` and `width` are the slider's then.
+data Landing { x: F64, y: F64, top: F64, width: F64, amount: Int? = none }
 type Finger = away | landed(Landing) | sliding | scrolling
 
 // A slider for one of the design's numbers. Its `on.slide` should call `studio.adjust`.
@@ -13,7 +13,13 @@ pub view Slider(label: Str, amount: Int, least: Int, most: Int, unit: Str = "", 
   var finger = Finger.away
 
   fn land(pointer: PointerEvent) {
-    landing = Landing { x: pointer.client_x, y: pointer.client_y, top: top_of_slider(pointer) }
+    landing = Landing {
+      x: pointer.client_x,
+      y: pointer.client_y,
+      top: top_of_slider(pointer),
+      width: pointer.width,
+    }
+
     @finger = if pointer.touch or pointer.pen { :landed(landing) } else { :away }
   }
 
@@ -35,15 +41,11 @@ pub view Slider(label: Str, amount: Int, least: Int, most: Int, unit: Str = "", 
   fn move(pointer: PointerEvent) {
     :landed(landing) = copy @finger else return
     (across, down) = ((pointer.client_x - landing.x).abs(), (pointer.client_y - landing.y).abs())
-    if across > max(least_slide, down) { begin_slide(landing) }
+    if across > max(least_slide, down) and pointer.width == landing.width { begin_slide(landing) }
   }
 
   fn lift(pointer: PointerEvent) {
-    // If the slider has moved, this was no tap. It stopped a page that was coasting, for one.
-    if copy @finger is :landed(landing) and (top_of_slider(pointer) - landing.top).abs() < 0.5 {
-      begin_slide(landing)
-    }
-
+    if copy @finger is :landed(landing) and is_tap(landing, pointer) { begin_slide(landing) }
     @finger = :away
     studio.finish_adjusting()
   }
@@ -76,6 +78,12 @@ pub view Slider(label: Str, amount: Int, least: Int, most: Int, unit: Str = "", 
     />
     <b>"{amount}{unit}"</b>
   </div>
+}
+
+// The slider moves under a finger that stops a coasting page, and is resized if the phone is
+// turned.
+fn is_tap(landing: Landing, lifted: PointerEvent) -> Bool {
+  (top_of_slider(lifted) - landing.top).abs() < 0.5 and lifted.width == landing.width
 }
 
 fn top_of_slider(pointer: PointerEvent) -> F64 { pointer.client_y - pointer.y }

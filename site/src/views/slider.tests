@@ -49,6 +49,16 @@ test "a swipe up from a slider scrolls the page, and leaves the design alone" {
   }
 }
 
+test "a tap sets a slider, but not if the phone is turned under the finger" {
+  set_time_limit(120s)
+  tab = open_on_phone()
+  is_turned = each(false, true)
+  _ = land_on(tab, "End length", 0.93)
+  if is_turned { tab.resize(844, 390) }
+  tab.finger_up()
+  expect tab.value("End length") == if is_turned { "24" } else { "34" }
+}
+
 test "a finger's slide is one step to undo, which a swipe doesn't take from Redo" {
   set_time_limit(120s)
   tab = open_on_phone()
