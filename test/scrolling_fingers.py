@@ -1,5 +1,5 @@
 #!/usr/bin/env python3
-"""Swipes at random from every slider and all over the page. A page test would be too slow."""
+"""Swipes at random from every slider and all over the page. A page test can't fling the page."""
 import math
 import os
 import random
@@ -15,9 +15,9 @@ DESIGN = {"name": "Toucan", "frame": "shell", "rings": [RING] * 4, "is_symmetric
 UPRIGHT, SIDEWAYS = (390, 844), (844, 390)
 
 
-def touch(tab, kind, *points):
+def touch(tab, kind, *points, **details):
     fingers = [{"x": x, "y": y, "id": at} for at, (x, y) in enumerate(points)]
-    tab.call("Input.dispatchTouchEvent", type=f"touch{kind}", touchPoints=fingers)
+    tab.call("Input.dispatchTouchEvent", type=f"touch{kind}", touchPoints=fingers, **details)
 
 
 def lift(tab):
@@ -121,13 +121,39 @@ def a_second_finger_that_lands_during_a_scroll_changes_nothing(tab, slider):
 
 
 def a_finger_on_a_page_that_is_still_moving_changes_nothing(tab, slider):
-    """As when it stops a page that coasts, the slider moves a little after the finger has landed."""
     start, before = point_on(tab, slider, 0.5), work(tab)
     touch(tab, "Start", start)
     tab.settle()
     tab.on(slider, "{ for (; it; it = it.parentElement) it.scrollBy(0, -5) }")
     lift(tab)
-    assert work(tab) == before, f"stopping the page set {slider}"
+    assert work(tab) == before, f"a finger on a moving page set {slider}"
+
+
+def a_finger_that_stops_a_coasting_page_changes_nothing(tab, slider):
+    """The slider is pinned, so that the finger can find it and only the browser knows of the scroll."""
+    before = work(tab)
+    tab.on(slider, "it.style.cssText = 'position: fixed; left: 50px; top: 300px; width: 200px; z-index: 9'")
+    tab.evaluate("addEventListener('scrollend', () => window.hasStopped = true)")
+    tab.on(slider, "it.addEventListener('pointerdown', () => window.wasCoasting = !window.hasStopped)")
+    for _ in range(5):
+        tab.evaluate("scrollTo(0, 0)")
+        tab.settle()
+        tab.evaluate("window.hasStopped = false")
+        start = time.time()
+        for step, kind in enumerate(["Start", *["Move"] * 5]):
+            touch(tab, kind, (4, 800 - 40 * step), timestamp=start + step / 100)
+        touch(tab, "End", timestamp=start + 0.055)
+        tab.settle()
+        touch(tab, "Start", (100, 310))
+        lift(tab)
+        if tab.evaluate("window.wasCoasting"):
+            assert work(tab) == before, f"stopping a coasting page set {slider}"
+            return
+
+        # On a slow machine the page can stop first, and then that was a tap.
+        click(tab, "Undo")
+
+    assert False, "the page never coasted"
 
 
 def turning_the_phone_changes_nothing(tab, slider, screen):
@@ -164,3 +190,5 @@ with chromium.open_tab(os.environ["SITE"], seconds=300) as tab:
             a_finger_on_a_page_that_is_still_moving_changes_nothing(tab, slider)
             turning_the_phone_changes_nothing(tab, slider, screen)
         no_scroll_from_anywhere_changes_anything(tab, lot, screen)
+
+    a_finger_that_stops_a_coasting_page_changes_nothing(tab, begin(tab, UPRIGHT, "Rings")[1])

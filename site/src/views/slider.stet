@@ -1,3 +1,4 @@
+import browser
 import ../studio
 
 // A finger that has gone further sideways than this, in pixels, is sliding.
@@ -21,6 +22,12 @@ pub view Slider(label: Str, amount: Int, least: Int, most: Int, unit: Str = "", 
     }
 
     @finger = if pointer.touch or pointer.pen { :landed(landing) } else { :away }
+  }
+
+  // A finger that lands during another's scroll sends no pointer events. One that stops a coasting
+  // page does, but its touch can't be canceled.
+  fn touch(handle: EventHandle) {
+    if @finger is :away or browser.event_of(handle)?.cancelable == false { @finger = :scrolling }
   }
 
   fn set(chosen: Int) {
@@ -70,8 +77,7 @@ pub view Slider(label: Str, amount: Int, least: Int, most: Int, unit: Str = "", 
       on.pointermove={move(event)}
       on.pointerup={lift(event)}
       on.pointercancel={give_way_to_scroll()}
-      // During a scroll, a finger sends touch events but no pointer events.
-      on.touchstart={if @finger is :away { @finger = :scrolling }}
+      on.touchstart={touch(event.handle)}
       on.touchend={@finger = :away}
       on.touchcancel={@finger = :away}
       on.blur={studio.finish_adjusting()}
@@ -80,8 +86,7 @@ pub view Slider(label: Str, amount: Int, least: Int, most: Int, unit: Str = "", 
   </div>
 }
 
-// The slider moves under a finger that stops a coasting page, and is resized if the phone is
-// turned.
+// It's no tap if the page moved under the finger, or the phone was turned.
 fn is_tap(landing: Landing, lifted: PointerEvent) -> Bool {
   (top_of_slider(lifted) - landing.top).abs() < 0.5 and lifted.width == landing.width
 }
