@@ -1,7 +1,8 @@
 import json
 import test_tabs { BrowserTab, css, open_blank_tab, open_tab }
 import ./helpers {
-  earlier_names, enter, open_example, open_with, open_with_two_put_aside, two_tone, weigh,
+  earlier_names, enter, expect_bundles, open_example, open_with, open_with_two_put_aside, two_tone,
+  weigh,
 }
 import ./rules/settings { Setting }
 import ./rules/workshop { Workshop }
@@ -54,6 +55,18 @@ test "a slide that goes on after an undo can be undone too" {
   expect tab.is_disabled("Redo")
   tab.click("Undo")
   expect tab.value("Lean back") == "0"
+}
+
+test "Undo goes back two hundred steps, and no further" {
+  set_time_limit(120s)
+  tab = open_with(examples.firebird)
+  tab.click("Frame & trim")
+  for _ in 0..201 { tab.click("Fairy lights") }
+  expect tab.is_checked("Fairy lights") and weight(tab) == "4.45 kg"
+  for _ in 0..199 { tab.click("Undo") }
+  expect not tab.is_checked("Fairy lights") and not tab.is_disabled("Undo")
+  tab.click("Undo")
+  expect tab.is_checked("Fairy lights") and tab.is_disabled("Undo")
 }
 
 test "two tabs edit one design, and neither undoes the other's work" {
@@ -225,6 +238,35 @@ test "the numbers and the materials are each confirmed on their own" {
   // Nothing but the confirmation has changed, and that has to be saved too.
   tab.reload()
   expect tab.is_visible("Ready to make")
+}
+
+test "numbers can be given and confirmed while the browser can't save them, until a reload" {
+  set_time_limit(120s)
+  held_back = "Not ready The saved limits couldn't be read. Check the numbers under Workshop."
+  tab = open_with(examples.firebird, "dye")
+  tab.store(:unsent, "workshop", "damaged")
+  tab.reload()
+  tab.set_storage_full(true)
+  enter(tab, "Dancers", "40")
+  expect tab.texts(css(".checks .verdict")) == [held_back]
+  expect_bundles(tab, "93")
+
+  tab.click("These numbers are right")
+  expect tab.texts(css(".checks .verdict")) == ["Ready to make"]
+  expect tab.has_text(css("[role=alert]"), "Your changes couldn't be saved on this device.")
+  expect_bundles(tab, "93")
+
+  tab.reload()
+  expect tab.texts(css(".checks .verdict")) == [held_back]
+  expect_bundles(tab, "178")
+}
+
+test "damage to the design or the numbers costs nothing in a tab that has already read them" {
+  tab = open_with(two_tone())
+  enter(tab, "Dancers", "40")
+  for key in ["design", "workshop"] { tab.store(:unsent, key, "damaged") }
+  expect tab.value("Design name") == "Sample" and tab.count(css(".lost")) == 0
+  expect tab.value("Dancers") == "40" and tab.is_visible("Ready to make")
 }
 
 test "materials can be given and confirmed while the browser can't save them" {

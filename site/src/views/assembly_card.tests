@@ -1,6 +1,7 @@
 import test_tabs { css }
 import ../helpers { enter, expect_rows_on_paper, open_with, two_tone }
 import ../rules/design { Design, Ring }
+import ../rules/examples
 import ../rules/layout
 import ../rules/samples { drawn, fan_of, five_plumes, six_rings }
 
@@ -116,4 +117,17 @@ test "the card's summary has the frame, the trimmings and the load" {
   ]
   enter(tab, "Dancers", "1200")
   expect tab.texts(css(".fact"))[4] == "Fans to make 1,200"
+}
+
+test "the card has the trimmings as they were switched on, and the other views in a fixed order" {
+  tab = open_with(examples.firebird, "card")
+  for step in ["Frame & trim", "Fairy lights", "Bead fringe"] { tab.click(step) }
+  expect tab.texts(css(".gauge b")) == ["4.90 kg", "3.29 kg"]
+  expect tab.texts(css(".fact dd"))[2]
+    == "Gold medallion, Jeweled collar, Fairy lights, Bead fringe"
+  for (showing, first) in [("Shopping list", 14), ("Load", 5)] {
+    tab.click(showing)
+    expect tab.texts(css("tbody td:first-child"))[first..first + 4]
+      == ["Gold medallion", "Bead fringe", "Fairy lights", "Jeweled collar"]
+  }
 }

@@ -1,6 +1,8 @@
 import json
 import test_tabs { BrowserTab, css }
-import ../helpers { add_to_store, enter, expect_rows_on_paper, lines_under, open_with, unfold }
+import ../helpers {
+  add_to_store, enter, expect_bundles, expect_rows_on_paper, lines_under, open_with, unfold,
+}
 import ../rules/catalog { Dye, Feather }
 import ../rules/design { Design, Ring }
 import ../rules/examples
@@ -125,6 +127,30 @@ test "each line shows what it takes from the store, and looking uses nothing up"
     expect [110, 80, 60].map(length => tab.value("Count of Gold pheasant, {length} cm"))
       == ["500", "60", "900"]
   }
+}
+
+test "paper has every column but Our count, and the store's only if something comes from it" {
+  set_time_limit(120s)
+  tab = open_with(examples.firebird, "dye")
+  (has_store, store_heading, gold, total) =
+    each((true, " From the store", 50, "169"), (false, "", 63, "182"))
+  if has_store {
+    for (length, count) in [(110, "500"), (80, "60"), (60, "900")] {
+      add_to_store(tab, "Gold", "Pheasant", length, count)
+    }
+  }
+
+  tab.type("Our count of Violet ostrich, 60 cm", "15")
+  tab.type("Our count of Gold ostrich, 40 cm", "3")
+  expect_bundles(tab, total)
+
+  // This is the width of an A4 sheet inside its margins.
+  tab.resize(688, 1000)
+  tab.set_printing(true)
+  expect tab.is_visible("Gold: {gold} bundles")
+  expect tab.texts(css("table[aria-label='Gold bundles'] thead tr"))
+    == ["Plume In a fan Group Spares{store_heading} Bundle size Bundles"]
+  expect lines_under(tab, :gold)[0].ends_with(" 50 11 our 3 is too few")
 }
 
 test "a color that comes wholly from the store stays listed, with each length that it takes" {

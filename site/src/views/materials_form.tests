@@ -112,3 +112,25 @@ test "two tabs share the weights, and one that missed a save doesn't erase it" {
   weigh(second, "Jeweled collar", "250")
   expect loads(first)[0] == "4.52 kg" and loads(second)[0] == "4.52 kg"
 }
+
+test "a weight or a price can't have a sign or a third decimal" {
+  (field, shown) = each(("Weight of Socket", "4.5"), ("Price of Socket", "4.50"))
+  tab = open_with(examples.firebird, "shopping")
+  unfold(tab, "Weights")
+  for text in ["4.500", "+4"] {
+    tab.type(field, text)
+    tab.press("enter")
+    expect tab.has_text(css(".refusal"), "with up to two decimals. It's still blank.")
+  }
+
+  tab.type(field, "4,5")
+  tab.press("enter")
+  expect tab.value(field) == shown and tab.count(css(".refusal")) == 0
+}
+
+test "a mistake that's typed over a weight goes back to the one from before the field was entered" {
+  tab = open_with(examples.firebird)
+  unfold(tab, "Weights")
+  for text in ["2500", "lots"] { tab.type("Weight of Shell frame", text) }
+  expect tab.has_text(css(".refusal"), "It's still blank.") and loads(tab)[0] == "4.07 kg"
+}

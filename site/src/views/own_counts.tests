@@ -73,6 +73,21 @@ test "anything but a whole number of up to seven digits is refused, on paper too
   }
 }
 
+test "a count can have zeros in front and spaces around it" {
+  tab = open_tab("/?show=dye")
+  tab.type(violet, each("0000015", " 15 "))
+  tab.press("enter")
+  expect tab.value(violet) == "15"
+  expect_bundles(tab, "182")
+}
+
+test "a count can't have a sign, an eighth digit or a point" {
+  tab = open_tab("/?show=dye")
+  tab.type(violet, each("+15", "00000015", "15."))
+  expect tab.has_text(css(".refusal"), "It's still blank.")
+  expect_bundles(tab, "178")
+}
+
 test "a mistake that's typed over a count goes back to it, even if the field wasn't left" {
   set_time_limit(120s)
   tab = open_tab("/?show=dye")

@@ -70,3 +70,23 @@ test "whatever is in a field is either saved, or refused with the earlier number
     expect tab.value(setting.label) == kept
   }
 }
+
+test "a limit or the avenue's width can have a sign or a third decimal, if that's a zero" {
+  setting = each("Weight limit", "Avenue width")
+  tab = open_with(examples.firebird)
+  for (typed, taken) in [("4.500", "4.5"), ("+4", "4")] {
+    enter(tab, setting, typed)
+    expect tab.value(setting) == taken and tab.count(css(".refusal")) == 0
+  }
+
+  enter(tab, setting, "4.505")
+  expect tab.has_text(css(".refusal"), "with up to two decimals. It's still 4.")
+}
+
+test "a mistake that's typed over a limit goes back to the one from before the field was entered" {
+  tab = open_with(examples.firebird)
+  tab.click("Workshop")
+  for text in ["4", "lots"] { tab.type("Weight limit", text) }
+  expect tab.texts(css(".refusal")) == ["Enter 0.5 to 30, with up to two decimals. It's still 5."]
+  expect tab.is_visible("limit 5.00 kg")
+}
