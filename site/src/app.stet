@@ -3,7 +3,7 @@ import widgets/shortcuts { Command }
 import widgets/toasts
 import widgets/tooltips
 import ./rules/shelf
-import ./studio
+import ./state/studio
 import ./undo_keys
 import ./views/checks { Checks }
 import ./views/editor { Editor }

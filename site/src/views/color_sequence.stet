@@ -2,7 +2,7 @@
 import icons { Icon }
 import extra/sortable { Sortable }
 import ../rules/design { Ring, max_colors }
-import ../studio
+import ../state/studio
 import ./dyes { Palette, Swatch }
 import ./ordering
 

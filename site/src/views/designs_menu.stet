@@ -8,7 +8,7 @@ import widgets/menus
 import widgets/toasts
 import ../rules/design { Design }
 import ../rules/examples
-import ../studio
+import ../state/studio
 import ./plan { Thumbnail }
 
 pub view DesignsMenu() {

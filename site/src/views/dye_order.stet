@@ -6,7 +6,7 @@ import ../rules/catalog { Stock }
 import ../rules/design { OwnCount, parse_own_count }
 import ../rules/review { Review }
 import ../rules/store { Pile }
-import ../studio
+import ../state/studio
 import ./dyes { Swatch }
 import ./field { Field }
 import ./sheet { Fact, Sheet }

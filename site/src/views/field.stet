@@ -1,6 +1,6 @@
 // A field for one of the workshop's numbers, or for its own count of bundles.
 import ../rules/entries { Entry }
-import ../studio
+import ../state/facts
 
 // `children` is what's written beside it. `allowed` puts the rule of `allows` in words. With
 // `keeps_typed_over`, a mistake that's typed over a number goes back to it, even if the field
@@ -73,10 +73,10 @@ pub view EntryField(entry: Entry, label: Str, unit: Str, children: view() = view
   <Field
     label={label}
     unit={unit}
-    in_use={entry.text_in(studio.materials)}
+    in_use={entry.text_in(facts.materials)}
     allowed={entry.allowed()}
     allows={Entry.allows(entry, _)}
-    on.enter={studio.change_materials(it => if entry.applied(value, it) is some(changed) {
+    on.enter={facts.change_materials(it => if entry.applied(value, it) is some(changed) {
       it = changed
     })}
   >

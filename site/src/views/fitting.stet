@@ -1,7 +1,7 @@
 // The rotating dancer, and the controls that turn her.
 import icons { Icon }
 import ../pictures/camera { Camera }
-import ../studio
+import ../state/studio
 import ./picture { Picture }
 
 const degrees_a_pixel = 0.6

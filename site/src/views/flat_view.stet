@@ -5,7 +5,8 @@ import widgets/toasts
 import ../rules/catalog { Dye }
 import ../rules/gaps { Gap }
 import ../rules/layout { Socket }
-import ../studio
+import ../state/facts
+import ../state/studio
 import ./dyes { Palette }
 import ./plan { Plan }
 
@@ -63,7 +64,7 @@ view GapNotice(gap: Gap) {
 
 fn fill_gaps() {
   before = studio.review.sockets.size
-  allowed = studio.workshop.widest_gap
+  allowed = facts.workshop.widest_gap
   studio.change(it => it = gaps.filled(it, allowed))
   added = studio.review.sockets.size - before
   if added > 0 { toasts.show("Added {added} plumes.") }

@@ -2,7 +2,8 @@
 import ../rules/catalog { Frame, Trimming }
 import ../rules/design { max_lean }
 import ../rules/weights { milligrams }
-import ../studio
+import ../state/facts
+import ../state/studio
 import ./plan
 import ./slider { Slider }
 import ../units
@@ -37,7 +38,7 @@ pub view FrameEditor() {
       is_on={studio.design.trimmings.has(trimming)}
       on.switch={studio.change(it => it.set_trimming(trimming, value))}
     >
-      "{units.grams(milligrams(:trimming(trimming), studio.materials.weights))}. {purpose(trimming)}"
+      "{units.grams(milligrams(:trimming(trimming), facts.materials.weights))}. {purpose(trimming)}"
     </Switch>
   }
 }
@@ -51,7 +52,7 @@ table purpose(trimming: Trimming) -> Str {
 
 view FrameButton(frame: Frame) {
   half = F64(frame.degrees).to_radians() / 2.0
-  grams = milligrams(:frame(frame), studio.materials.weights).ceil_div(1000)
+  grams = milligrams(:frame(frame), facts.materials.weights).ceil_div(1000)
 
   <button
     class="plain frame"

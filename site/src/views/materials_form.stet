@@ -1,7 +1,7 @@
 // The workshop's own materials. Each part folds away, since there are many fields.
 import ../rules/catalog { Feather }
 import ../rules/weights { all_materials }
-import ../studio
+import ../state/facts
 import ../units { grams }
 import ./field { EntryField }
 import ./store_form { StoreForm }
@@ -9,18 +9,18 @@ import ./store_form { StoreForm }
 pub view MaterialsForm() {
   <div class="materials">
     <h2>"Your materials"</h2>
-    <Fold title="Weights" status="{studio.materials.weights.size} of {all_materials().size} given">
+    <Fold title="Weights" status="{facts.materials.weights.size} of {all_materials().size} given">
       <Weights/>
     </Fold>
     <Fold
       title="Bundle sizes"
-      status="{studio.materials.bundle_sizes.size} of {Feather.all.size} given"
+      status="{facts.materials.bundle_sizes.size} of {Feather.all.size} given"
     >
       <BundleSizes/>
     </Fold>
     <Fold
       title="The store"
-      status={studio.materials.store.values().sum(it => Int(it)).with_noun("plume", "plumes")}
+      status={facts.materials.store.values().sum(it => Int(it)).with_noun("plume", "plumes")}
     >
       <StoreForm/>
     </Fold>
@@ -47,7 +47,7 @@ view Weights() {
 }
 
 view BundleSizes() {
-  <p class="hint">"A blank means the workshop's size, which is {studio.workshop.bundle_size}."</p>
+  <p class="hint">"A blank means the workshop's size, which is {facts.workshop.bundle_size}."</p>
   for feather in Feather.all {
     <EntryField
       entry={:bundle_size(feather)}

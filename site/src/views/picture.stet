@@ -4,7 +4,8 @@ import ../pictures/camera { Camera }
 import ../pictures/parade
 import ../pictures/side_view
 import ../pictures/turntable
-import ../studio
+import ../state/facts
+import ../state/studio
 
 pub type Scene = turntable(Camera) | side_view | parade
 
@@ -16,7 +17,7 @@ pub view Picture(scene: Scene, label: Str) {
   }
 
   task repaint {
-    restart on scene, studio.design, studio.workshop, studio.materials, @size
+    restart on scene, studio.design, facts.workshop, facts.materials, @size
 
     await next_draw()
     paint(document.element("canvas#picture"), scene)

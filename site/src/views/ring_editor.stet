@@ -3,7 +3,7 @@ import icons { Icon }
 import extra/sortable { Sortable }
 import ../rules/catalog { Feather, Tip }
 import ../rules/design { Edge, Ring, max_band, max_rings, max_sockets, min_sockets }
-import ../studio
+import ../state/studio
 import ./color_sequence { ColorSequence }
 import ./dyes { Swatch }
 import ./ordering

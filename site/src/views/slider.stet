@@ -1,5 +1,5 @@
 import browser
-import ../studio
+import ../state/studio
 
 // A finger that has gone further sideways than this, in pixels, is sliding.
 const least_slide = 16.0

@@ -1,6 +1,6 @@
 // The middle of the page, which shows the design in one way at a time.
 import widgets/tabs
-import ../studio
+import ../state/studio
 import ./assembly_card { AssemblyCard }
 import ./avenue_report { AvenueReport }
 import ./dye_order { DyeOrder }

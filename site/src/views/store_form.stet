@@ -5,7 +5,7 @@ import extra/data_table { Query, column }
 import widgets/toasts
 import ../rules/catalog { Dye, Feather, Stock }
 import ../rules/entries { Entry }
-import ../studio
+import ../state/facts
 import ./dyes { Swatch }
 import ./field { EntryField }
 
@@ -20,7 +20,7 @@ pub view StoreForm() {
     column("name", "Plume", sortable: false, cell_class: "wrap"),
     column("count", "Count", has_data: false),
   ]
-  live rows = studio.materials.store.keys()
+  live rows = facts.materials.store.keys()
     .sorted_by(stock => (Int(stock.dye), Int(stock.feather), stock.length))
     .map(stock => Row { name: name_of(stock), stock })
   live table =
@@ -58,9 +58,9 @@ view StoredCount(stock: Stock) {
 
 // Undo doesn't cover the store, so the toast has what's needed to put a count back.
 fn remove(stock: Stock) {
-  count = studio.materials.store.get(stock) else return
+  count = facts.materials.store.get(stock) else return
   toasts.show("Removed {name_of(stock)}. Its count was {count}.")
-  studio.change_materials(it => it.store.swap_remove(stock))
+  facts.change_materials(it => it.store.swap_remove(stock))
 }
 
 view NewStock() {
@@ -77,7 +77,7 @@ view NewStock() {
   fn add() {
     @is_refused = not @entry.allows(@count)
     if @is_refused { return }
-    studio.change_materials(it => if @entry.applied(@count, it) is some(changed) { it = changed })
+    facts.change_materials(it => if @entry.applied(@count, it) is some(changed) { it = changed })
     @count = ""
   }
 
@@ -114,7 +114,7 @@ view NewStock() {
       <p class="refusal" role="alert">"Enter {@entry.allowed()}."</p>
     }
     <button>
-      if studio.materials.store.get(@stock) is some(earlier) {
+      if facts.materials.store.get(@stock) is some(earlier) {
         "Replace its count of {earlier.with_commas()}"
       } else {
         "Add to the store"

@@ -1,6 +1,6 @@
 // The design's name, and the commands that act on all of it.
 import icons { Icon }
-import ../studio
+import ../state/studio
 import ./designs_menu { DesignsMenu }
 
 pub view TopBar() {

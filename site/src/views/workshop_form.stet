@@ -1,25 +1,25 @@
 // The size of the group, the limits that every design is held to, and the workshop's materials.
 import ../rules/settings { Setting }
-import ../studio
+import ../state/facts
 import ./field { Field }
 import ./materials_form { MaterialsForm }
 
 pub view WorkshopForm() {
-  if studio.workshop.is_stand_in {
+  if facts.workshop.is_stand_in {
     <div class="group">
       <p class="refusal">"Your saved numbers couldn't be read, so check each of these."</p>
-      <button on.click={studio.change_workshop(it => it.is_stand_in = false)}>
+      <button on.click={facts.change_workshop(it => it.is_stand_in = false)}>
         "These numbers are right"
       </button>
     </div>
   }
-  if studio.materials.is_stand_in {
+  if facts.materials.is_stand_in {
     <div class="group">
       <p class="refusal">
         "Your saved weights, bundle sizes, store and prices couldn't be read. "
         "Check them under Your materials, below, and on the shopping list."
       </p>
-      <button on.click={studio.change_materials(it => it.is_stand_in = false)}>
+      <button on.click={facts.change_materials(it => it.is_stand_in = false)}>
         "These materials are right"
       </button>
     </div>
@@ -50,10 +50,10 @@ view SettingField(setting: Setting) {
   <Field
     label={setting.label}
     unit={setting.unit}
-    in_use={setting.text_in(studio.workshop)}
+    in_use={setting.text_in(facts.workshop)}
     allowed={setting.allowed}
     allows={Setting.allows(setting, _)}
-    on.enter={studio.change_workshop(it => if setting.applied(value, it) is some(changed) {
+    on.enter={facts.change_workshop(it => if setting.applied(value, it) is some(changed) {
       it = changed
     })}
   >

@@ -1,13 +1,13 @@
 import json
 import test_tabs { BrowserTab, css, open_blank_tab, open_tab }
-import ./helpers {
+import ../helpers {
   earlier_names, enter, expect_bundles, open_example, open_with, open_with_two_put_aside, two_tone,
   weigh,
 }
-import ./rules/settings { Setting }
-import ./rules/workshop { Workshop }
-import ./rules/examples
-import ./rules/samples { five_plumes }
+import ../rules/settings { Setting }
+import ../rules/workshop { Workshop }
+import ../rules/examples
+import ../rules/samples { five_plumes }
 
 with test_tabs
 
