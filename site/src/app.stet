@@ -3,6 +3,7 @@ import widgets/shortcuts { Command }
 import widgets/toasts
 import widgets/tooltips
 import ./rules/shelf
+import ./state/earlier_designs
 import ./state/studio
 import ./undo_keys
 import ./views/checks { Checks }
@@ -15,8 +16,8 @@ import ./views/top_bar { TopBar }
 claim before shelf.remove(_, _) { dialog.confirm returned true }
 
 // Nor can opening another.
-claim before studio.open(_, replaced) {
-  studio.try_to_keep(replaced) returned true or dialog.confirm returned true
+claim before studio.replace_design(replaced, _) {
+  earlier_designs.try_to_keep(replaced) returned true or dialog.confirm returned true
 }
 
 type Shortcut = undo | redo
@@ -46,7 +47,7 @@ view Page(edit show: Showing = :dancer) at "/" {
         "Your saved design couldn't be read, so this is an example. If you saved a copy, open that file."
       </p>
     }
-    if studio.is_shelf_lost {
+    if earlier_designs.are_lost {
       <p class="lost screen-only alert warning" role="alert">
         "Your earlier designs couldn't be read. If you saved copies, open those files."
       </p>

@@ -1,15 +1,11 @@
-// The page's state: the design, its history and the earlier designs.
-import json
+// The design in use, with its Undo and its review.
 import storage
 import extra/undo
 import ../rules/design { Design }
 import ../rules/examples
 import ../rules/review { Review }
-import ../rules/shelf
 import ./facts
 import ./saves
-
-const shelf_key = "shelf"
 
 // Earlier versions of the page saved here. It's only read, until there's a newer save.
 live old_design_slot = storage.slot("design", examples.firebird)
@@ -25,13 +21,6 @@ live saved_design = saves.guarded(
   stand_in: examples.firebird,
   is_old_save_damaged: @old_design_slot.is_unreadable,
 )
-
-live saved_shelf = storage.slot(shelf_key, List<Design>(), area: :unsent)
-
-// A save replaces a list that can't be read, perhaps before anyone has seen the notice.
-var has_replaced_lost_shelf = false
-pub live is_shelf_lost = @saved_shelf.is_unreadable or @has_replaced_lost_shelf
-pub live earlier_designs: List<Design> = @saved_shelf.value
 
 pub live is_design_lost = @saved_design.is_lost
 pub live design: Design = @saved_design.value
@@ -54,52 +43,13 @@ pub live can_redo = @history.can_redo() and not @has_open_step
 // The design in use, even if another tab's save of it was missed.
 pub fn latest_design() -> Design { @saved_design.latest() }
 
-// Undo doesn't outlast a reload, so a design goes on the shelf before it's replaced. This returns
-// false, and changes nothing, if a reload would lose it all the same.
-pub fn try_to_keep(design: Design) -> Bool {
-  if not is_kept(design) and has_room_for(design) {
-    @saved_shelf.read_again()
-    listed = copy @earlier_designs
-    change_shelf(it => shelf.put_aside(edit it, design))
-    if @saved_shelf.has_failed { change_shelf(it => it = listed) }
-  }
-
-  is_kept(design)
-}
-
-// The slot would also list what it couldn't save, so this reads the storage itself.
-fn is_kept(design: Design) -> Bool {
-  listed = json.try_decode<List<Design>>(Storage.get(:unsent, shelf_key) else "[]")
-  examples.all.has(design) or listed?.has(design) == true
-}
-
-// This tries a spare key, since a slot whose first save fails goes on saying so.
-fn has_room_for(design: Design) -> Bool {
-  fits = Storage.set(:local, "room for a design", "[{json.encode(design)}]")
-  _ = Storage.set(:local, "room for a design", none)
-  fits
-}
-
-// Returns false, and changes nothing, if another tab's design has taken the place of `replaced`.
-pub fn open(opened: Design, replaced: Design) -> Bool {
-  if latest_design() != replaced { return false }
-
-  // One that couldn't be kept is still listed until a reload, and saved if room turns up.
-  change_shelf(it => shelf.put_aside(edit it, replaced))
+// This is one step for Undo. It's only for opening.stet, which first makes it safe.
+pub fn replace_design(replaced: Design, opened: Design) {
   finish_adjusting()
   @history.record(replaced)
 
   // After a failed save this tab can't hear the others, and `set` would erase their design.
   @design_slot.change(it => it = opened)
-  true
-}
-
-pub fn remove_earlier(design: Design) { change_shelf(it => shelf.remove(edit it, design)) }
-
-fn change_shelf(make_change: pure fn(edit List<Design>)) {
-  @saved_shelf.read_again()
-  if @saved_shelf.is_unreadable { @has_replaced_lost_shelf = true }
-  @saved_shelf.change(make_change)
 }
 
 // Changes the design, as one step for Undo.

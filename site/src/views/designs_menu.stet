@@ -8,6 +8,8 @@ import widgets/menus
 import widgets/toasts
 import ../rules/design { Design }
 import ../rules/examples
+import ../state/earlier_designs
+import ../state/opening
 import ../state/studio
 import ./plan { Thumbnail }
 
@@ -18,10 +20,10 @@ pub view DesignsMenu() {
     }
     for index, design in examples.all key index { <Choice design={design}/> }
   </menus.Menu>
-  if not studio.earlier_designs.is_empty() {
+  if not earlier_designs.all.is_empty() {
     <menus.Menu class="ghost icon" aria-label="Earlier designs" data-tip="Earlier designs">
       view label() { <Icon name={icons.archive}/> }
-      for index, design in studio.earlier_designs key index {
+      for index, design in earlier_designs.all key index {
         <div class="earlier" role="none">
           <Choice design={design}/>
           <menus.MenuItem aria-label="Remove {design.title()}" on.click={ask_to_remove(design)}>
@@ -46,7 +48,7 @@ pub view DesignsMenu() {
 }
 
 view Choice(design: Design) {
-  <menus.MenuItem on.click={open(design)}>
+  <menus.MenuItem on.click={opening.open(design)}>
     <Thumbnail design={design}/>{design.title()}
   </menus.MenuItem>
 }
@@ -61,39 +63,14 @@ action ask_to_remove(design: Design) {
     is_destructive: true,
   )
 
-  if is_sure { studio.remove_earlier(design) }
-}
-
-action open(design: Design) {
-  queue if running
-
-  // This starts over if another tab changes the design while the question is open.
-  loop {
-    mine = studio.latest_design()
-    if mine == design { return }
-    if not studio.try_to_keep(mine) {
-      is_sure = await dialog.confirm(
-        "Open {design.title()} and lose {mine.title()}?",
-        detail: "This browser can't save it under Earlier designs. To keep it, cancel and use Save a copy.",
-        accept: "Open anyway",
-        is_destructive: true,
-      )
-
-      if not is_sure { return }
-    }
-
-    if studio.open(design, mine) {
-      toasts.show("Opened {design.title()}. Undo brings back {mine.title()}.")
-      return
-    }
-  }
+  if is_sure { earlier_designs.remove(design) }
 }
 
 action open_file(file: File) {
   queue if running
 
   if await Files.read_text(file) is some(text) and json.try_decode<Design>(text) is some(design) {
-    open(design)
+    opening.open(design)
   } else {
     toasts.show("That file isn't a backpiece design.", kind: :error)
   }
