@@ -1,6 +1,7 @@
 // Each of the workshop's facts about its materials, as it's typed into a field.
 import ./catalog { Feather, Item, Stock }
 import ./materials { Centavos, Materials, blank }
+import ./notation { Notation }
 import ./store { Count }
 import ./weights { Centigrams, Material }
 import ./workshop { BundleSize }
@@ -32,27 +33,18 @@ pub fn Entry.text_in(self, materials: Materials) -> Text {
 
 // The materials with this entry changed, or none if the text isn't a value that it allows.
 pub fn Entry.applied(self, text: Str, take materials: Materials) -> Materials? {
-  whole = text.trim().to_int()
+  (whole, hundredths) = (Notation.whole.read(text), Notation.strict_decimal.read(text))
   match self {
     :weight(material) if text.is_blank() => materials.weights.swap_remove(material)
-    :weight(material) => materials.weights[material] = try Centigrams.of(try hundredths_in(text))
+    :weight(material) => materials.weights[material] = try Centigrams.of(try hundredths)
     :bundle_size(feather) if text.is_blank() => materials.bundle_sizes.swap_remove(feather)
     :bundle_size(feather) => materials.bundle_sizes[feather] = try BundleSize.of(try whole)
     :stored(stock) => materials.store[stock] = try Count.of(try whole)
     :price(item) if text.is_blank() => materials.prices.swap_remove(item)
-    :price(item) => materials.prices[item] = try Centavos.of(try hundredths_in(text))
+    :price(item) => materials.prices[item] = try Centavos.of(try hundredths)
   }
 
   materials
 }
 
 pub fn Entry.allows(self, text: Str) -> Bool { @applied(text, blank) is not none }
-
-// A third decimal is refused even if it's a zero, since 2.100 may mean two thousand one hundred.
-fn hundredths_in(text: Str) -> Int? {
-  written = text.trim().replace(",", ".")
-  (whole, rest) = written.cut('.')
-  decimals = rest else ""
-  if decimals.size > 2 or not "{whole}{decimals}".bytes.all(it => it.is_digit()) { return none }
-  (try Hundredths.read(written)).units
-}

@@ -1,9 +1,8 @@
 // Each of the workshop's facts, as it's typed into a field.
+import ./notation { Notation }
 import ./workshop {
   AvenueWidth, BundleSize, Clearance, Dancers, GapWidth, Headwind, LimitGrams, Percent, Workshop,
 }
-
-type Hundredths = Decimal(2)
 
 pub table Setting | label: Str           | unit: Str | allowed: Str {
   dancers         | "Dancers"            | ""        | "a whole number from 1 to 5000"
@@ -33,7 +32,7 @@ pub fn Setting.text_in(self, workshop: Workshop) -> Text {
 
 // The workshop with this setting changed, or none if the text isn't a value that it allows.
 pub fn Setting.applied(self, text: Str, take workshop: Workshop) -> Workshop? {
-  whole = text.trim().to_int()
+  whole = Notation.whole.read(text)
   match self {
     :dancers => workshop.dancers = try Dancers.of(try whole)
     :spares => workshop.spare_percent = try Percent.of(try whole)
@@ -42,7 +41,8 @@ pub fn Setting.applied(self, text: Str, take workshop: Workshop) -> Workshop? {
     :pull_limit => workshop.pull_limit = try limit_in(text)
     :headwind => workshop.headwind = try Headwind.of(try whole)
     :widest_gap => workshop.widest_gap = try GapWidth.of(try whole)
-    :avenue_width => workshop.avenue_width = try AvenueWidth.of(try hundredths_in(text))
+    :avenue_width =>
+      workshop.avenue_width = try AvenueWidth.of(try Notation.lenient_decimal.read(text))
     :clearance => workshop.clearance = try Clearance.of(try whole)
   }
 
@@ -52,11 +52,8 @@ pub fn Setting.applied(self, text: Str, take workshop: Workshop) -> Workshop? {
 pub fn Setting.allows(self, text: Str) -> Bool { @applied(text, Workshop {}) is not none }
 
 fn limit_in(text: Str) -> LimitGrams? {
-  LimitGrams.of(try (try hundredths_in(text)).checked_mul(10))
+  LimitGrams.of(try (try Notation.lenient_decimal.read(text)).checked_mul(10))
 }
-
-// Brazilians write four and a half as 4,5.
-fn hundredths_in(text: Str) -> Int? { (try Hundredths.read(text.trim().replace(",", "."))).units }
 
 test "each setting reads back what was typed, and leaves the others alone" (setting: Setting) {
   changed = setting.applied(" 7 ", Workshop {}) else panic("every setting allows 7")
