@@ -1,7 +1,6 @@
 // The designer's choices. Everything else on the page is worked out from these.
 import json { Json }
 import ./catalog { Dye, Feather, Frame, Stock, Tip, Trimming }
-import ./notation { Notation }
 
 pub const max_rings = 6
 pub const max_colors = 8
@@ -127,8 +126,6 @@ pub fn Design.set_own_count(edit self, stock: Stock, count: OwnCount?) {
 
   if count is some(typed) { @own_counts[stock] = typed } else { @own_counts.swap_remove(stock) }
 }
-
-pub fn parse_own_count(text: Str) -> OwnCount? { OwnCount.of(try Notation.seven_digits.read(text)) }
 
 pub fn Ring.set_both_ends(edit self, length: Length) {
   (@left_length, @right_length) = (length, length)

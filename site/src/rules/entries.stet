@@ -1,50 +1,65 @@
-// Each of the workshop's facts about its materials, as it's typed into a field.
-import ./catalog { Feather, Item, Stock }
-import ./materials { Centavos, Materials, blank }
+// Each number that's typed into a field, and what that field accepts.
+import ./catalog { Stock }
+import ./details { Detail }
 import ./notation { Notation }
-import ./store { Count }
-import ./weights { Centigrams, Material }
-import ./workshop { BundleSize }
+import ./settings { Setting }
 
-type Hundredths = Decimal(2)
+// A setting or a detail belongs to the workshop, and a count of bundles to the design.
+pub type Entry = setting(Setting) | detail(Detail) | own_count(Stock)
 
-pub type Entry = weight(Material) | bundle_size(Feather) | stored(Stock) | price(Item)
+pub fn Entry.is_the_workshops(self) -> Bool { self is not :own_count(_) }
 
-pub fn Entry.allowed(self) -> Str {
-  match self {
-    :weight(_) => "0.01 to 10000, with up to two decimals"
-    :bundle_size(_) => "a whole number from 1 to 1000"
-    :stored(_) => "a whole number from 1 to 1000000"
-    :price(_) => "0 to 100000, with up to two decimals"
-  }
+// A mistake goes back to the number from before this typing. But one that's typed over a count goes
+// back to that count, even if the field wasn't left in between.
+pub fn Entry.keeps_typed_over(self) -> Bool { self is :own_count(_) }
+
+// A decimal's ends are in hundredths. They're those of the type that the number is kept in.
+type Rule { notation: Notation, least: Int, most: Int, may_be_blank: Bool }
+
+fn required(notation: Notation, least: Int, most: Int) -> Rule {
+  Rule { notation, least, most, may_be_blank: false }
 }
 
-// This is empty where the workshop has given nothing.
-pub fn Entry.text_in(self, materials: Materials) -> Text {
-  text: Text? = match self {
-    :weight(material) => materials.weights.get(material).map(it => "{F64(it) / 100.0}")
-    :bundle_size(feather) => materials.bundle_sizes.get(feather).map(it => "{it}")
-    :stored(stock) => materials.store.get(stock).map(it => "{it}")
-    :price(item) => materials.prices.get(item).map(it => "{Hundredths.units(it)}")
-  }
-
-  text else ""
+fn optional(notation: Notation, least: Int, most: Int) -> Rule {
+  Rule { notation, least, most, may_be_blank: true }
 }
 
-// The materials with this entry changed, or none if the text isn't a value that it allows.
-pub fn Entry.applied(self, text: Str, take materials: Materials) -> Materials? {
-  (whole, hundredths) = (Notation.whole.read(text), Notation.strict_decimal.read(text))
-  match self {
-    :weight(material) if text.is_blank() => materials.weights.swap_remove(material)
-    :weight(material) => materials.weights[material] = try Centigrams.of(try hundredths)
-    :bundle_size(feather) if text.is_blank() => materials.bundle_sizes.swap_remove(feather)
-    :bundle_size(feather) => materials.bundle_sizes[feather] = try BundleSize.of(try whole)
-    :stored(stock) => materials.store[stock] = try Count.of(try whole)
-    :price(item) if text.is_blank() => materials.prices.swap_remove(item)
-    :price(item) => materials.prices[item] = try Centavos.of(try hundredths)
-  }
-
-  materials
+table rule_for(entry: Entry) -> Rule {
+  :setting(:dancers)       => required(:whole, 1, 5000)
+  :setting(:spares)        => required(:whole, 0, 100)
+  :setting(:bundle_size)   => required(:whole, 1, 1000)
+  :setting(:weight_limit)  => required(:lenient_decimal, 50, 3000)
+  :setting(:pull_limit)    => required(:lenient_decimal, 50, 3000)
+  :setting(:headwind)      => required(:whole, 0, 40)
+  :setting(:widest_gap)    => required(:whole, 1, 30)
+  :setting(:avenue_width)  => required(:lenient_decimal, 100, 5000)
+  :setting(:clearance)     => required(:whole, 0, 300)
+  :detail(:weight(_))      => optional(:strict_decimal, 1, 1_000_000)
+  :detail(:bundle_size(_)) => optional(:whole, 1, 1000)
+  :detail(:stored(_))      => required(:whole, 1, 1_000_000)
+  :detail(:price(_))       => optional(:strict_decimal, 0, 10_000_000)
+  :own_count(_)            => optional(:seven_digits, 0, 9_999_999)
 }
 
-pub fn Entry.allows(self, text: Str) -> Bool { @applied(text, blank) is not none }
+pub type Reading = number(Int) | blank
+
+// This is none if the text is refused.
+pub fn Entry.read(self, text: Str) -> Reading? {
+  rule = rule_for(self)
+  if rule.may_be_blank and text.is_blank() { return :blank }
+  number = try rule.notation.read(text)
+  if rule.least <= number <= rule.most { :number(number) } else { none }
+}
+
+pub fn Entry.allows(self, text: Str) -> Bool { @read(text) is not none }
+
+// What it allows, in words.
+pub fn Entry.allowed(self) -> Text {
+  rule = rule_for(self)
+  match rule.notation {
+    :whole => "a whole number from {rule.least} to {rule.most}"
+    :seven_digits => "a whole number of up to seven digits"
+    :lenient_decimal | :strict_decimal =>
+      "{F64(rule.least) / 100.0} to {F64(rule.most) / 100.0}, with up to two decimals"
+  }
+}

@@ -3,10 +3,9 @@ import fields
 import extra/data_table { Query, column }
 import ../rules/bundles { Bath, Lot }
 import ../rules/catalog { Stock }
-import ../rules/design { OwnCount, parse_own_count }
+import ../rules/design { OwnCount }
 import ../rules/review { Review }
 import ../rules/store { Pile }
-import ../state/studio
 import ./dyes { Swatch }
 import ./field { Field }
 import ./sheet { Fact, Sheet }
@@ -106,7 +105,7 @@ view BathLots(bath: Bath, shows_store: Bool) {
             }
           }
           "bundles" => <Bundles row={row}/>
-          "own_count" => <CountField stock={row.stock} count={row.own_count}/>
+          "own_count" => <CountField stock={row.stock}/>
           else => "{@table.cell_text(row, field).with_commas()}"
         }
       }
@@ -127,20 +126,11 @@ view Bundles(row: Row) {
   }
 }
 
-fn is_count_or_blank(text: Str) -> Bool { text.is_blank() or parse_own_count(text) is not none }
-
-view CountField(stock: Stock, count: OwnCount?) {
+view CountField(stock: Stock) {
   <div class="count">
     <Field
+      entry={:own_count(stock)}
       label="Our count of {stock.dye.label} {stock.feather.name}, {stock.length} cm"
-      unit=""
-      in_use={count.map(it => "{it}") else ""}
-      allowed="a whole number of up to seven digits"
-      allows={is_count_or_blank}
-      keeps_typed_over={true}
-      edits_design={true}
-      on.enter={studio.adjust(it => it.set_own_count(stock, parse_own_count(value)))}
-      on.finish={studio.finish_adjusting()}
-    ></Field>
+    />
   </div>
 }

@@ -3,7 +3,7 @@ import ../rules/catalog { Feather }
 import ../rules/weights { all_materials }
 import ../state/facts
 import ../units { grams }
-import ./field { EntryField }
+import ./field { Field }
 import ./store_form { StoreForm }
 
 pub view MaterialsForm() {
@@ -40,21 +40,21 @@ view Weights() {
     "A shorter one weighs in proportion."
   </p>
   for index, material in all_materials() key index {
-    <EntryField entry={:weight(material)} label="Weight of {material.label()}" unit="g">
+    <Field entry={:detail(:weight(material))} label="Weight of {material.label()}" unit="g">
       <span>{material.label()}<small>"Guess: {grams(material.guessed_milligrams())}"</small></span>
-    </EntryField>
+    </Field>
   }
 }
 
 view BundleSizes() {
   <p class="hint">"A blank means the workshop's size, which is {facts.workshop.bundle_size}."</p>
   for feather in Feather.all {
-    <EntryField
-      entry={:bundle_size(feather)}
+    <Field
+      entry={:detail(:bundle_size(feather))}
       label="{feather.label} plumes in a bundle"
       unit="plumes"
     >
       {feather.label}
-    </EntryField>
+    </Field>
   }
 }

@@ -5,7 +5,7 @@ import ../rules/catalog { Item }
 import ../rules/review { Review }
 import ../rules/shopping { Charge }
 import ../units { reais }
-import ./field { EntryField }
+import ./field { Field }
 import ./sheet { Fact, Sheet }
 
 data Row { item: Item, name: Text, amount: Text, price: Text, cost: Text }
@@ -87,9 +87,9 @@ pub view ShoppingList(review: Review) {
 // Paper has the price that's in use, even while the field holds one that's refused.
 view Price(item: Item, printed: Str) {
   <div class="price screen-only">
-    <EntryField entry={:price(item)} label="Price of {name_of(item)}" unit={price_unit(item)}>
+    <Field entry={:detail(:price(item))} label="Price of {name_of(item)}" unit={price_unit(item)}>
       "R$"
-    </EntryField>
+    </Field>
   </div>
   <span class="printed">{printed}</span>
 }

@@ -6,8 +6,9 @@ import widgets/toasts
 import ../rules/catalog { Dye, Feather, Stock }
 import ../rules/entries { Entry }
 import ../state/facts
+import ../state/typing
 import ./dyes { Swatch }
-import ./field { EntryField }
+import ./field { Field }
 
 data Row { name: Text, stock: Stock }
 
@@ -49,7 +50,7 @@ pub view StoreForm() {
 
 view StoredCount(stock: Stock) {
   <div class="count">
-    <div><EntryField entry={:stored(stock)} label="Count of {name_of(stock)}" unit=""/></div>
+    <div><Field entry={:detail(:stored(stock))} label="Count of {name_of(stock)}"/></div>
     <button class="ghost small icon" aria-label="Remove {name_of(stock)}" on.click={remove(stock)}>
       <Icon name={icons.trash_2}/>
     </button>
@@ -72,12 +73,12 @@ view NewStock() {
 
   live length = if @feather.is_sold_in(@chosen_length) { @chosen_length } else { @feather.longest }
   live stock = Stock { dye: @dye, feather: @feather, length: @length }
-  live entry = Entry.stored(@stock)
+  live entry = Entry.detail(:stored(@stock))
 
   fn add() {
     @is_refused = not @entry.allows(@count)
     if @is_refused { return }
-    facts.change_materials(it => if @entry.applied(@count, it) is some(changed) { it = changed })
+    typing.put(@entry, @count)
     @count = ""
   }
 

@@ -40,23 +40,10 @@ view Group(title: Str, settings: [Setting], children: view()) {
   <div class="group">
     <h2>{title}</h2>
     for setting in settings {
-      <SettingField setting={setting}/>
+      <Field entry={:setting(setting)} label={setting.label} unit={setting.unit}>
+        {setting.label}
+      </Field>
     }
     <p class="hint">children()</p>
   </div>
-}
-
-view SettingField(setting: Setting) {
-  <Field
-    label={setting.label}
-    unit={setting.unit}
-    in_use={setting.text_in(facts.workshop)}
-    allowed={setting.allowed}
-    allows={Setting.allows(setting, _)}
-    on.enter={facts.change_workshop(it => if setting.applied(value, it) is some(changed) {
-      it = changed
-    })}
-  >
-    {setting.label}
-  </Field>
 }
