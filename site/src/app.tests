@@ -1,6 +1,8 @@
 import json
 import test_tabs { css, open_blank_tab }
-import ./helpers { add_to_store, enter, open_with, two_tone, unfold }
+import ./helpers {
+  add_to_store, enter, expect_bundles, open_with, sheet_values, two_tone, unfold, weight,
+}
 import ./rules/catalog { Item, Trimming }
 import ./rules/design { Design, Ring }
 import ./rules/examples
@@ -124,10 +126,10 @@ test "the largest design, for the largest group, opens in every view" {
   tab.store(:unsent, "workshop", `{"dancers": 5000, "spare_percent": 100, "bundle_size": 1}`)
   for showing in Showing.all { tab.click(showing.label) }
   tab.click("Dye order")
-  expect tab.texts(css(".fact dd")) == ["5,000", "1,830,000", "1,830,000", "3,660,000"]
+  expect sheet_values(tab) == ["5,000", "1,830,000", "1,830,000", "3,660,000"]
 
   // That's 1,700 g of frame, 1,750 g of trimmings, 712.5 g of wire and 366 sockets of 27.6 g.
-  expect tab.texts(css(".gauge b"))[0] == "14.27 kg"
+  expect weight(tab) == "14.27 kg"
 
   materials = Materials {
     ..blank,
@@ -142,10 +144,10 @@ test "the largest design, for the largest group, opens in every view" {
   expect tab.count(css(".stored tbody tr")) == 15 * 27
 
   // At 10 kg each, there are 5 fixed parts, 11.875 m of wire and 366 sockets, plumes and mirrors.
-  expect tab.texts(css(".gauge b"))[0] == "11148.76 kg"
+  expect weight(tab) == "11148.76 kg"
 
   // The store leaves 2,660,000 plumes to buy, with 3,660,000 mirrors.
-  expect tab.texts(css(".fact dd"))[1] == "at least R$ 632,000,000,000.00"
+  expect sheet_values(tab)[1] == "at least R$ 632,000,000,000.00"
 }
 
 test "the largest counts on three hundred lines are totaled and priced" {
@@ -154,10 +156,9 @@ test "the largest counts on three hundred lines are totaled and priced" {
   prices = Map.of(every_stock(), it => (Item.plume(it.feather, it.length), Centavos(10_000_000)))
   tab.store(:unsent, "workshop", `{"dancers": 5000, "bundle_size": 1000}`)
   tab.store(:unsent, "materials", json.encode(Materials { ..blank, prices }))
-  expect tab.texts(css(".fact:last-child dd, .figures > :last-child dd"))
-    == ["2,999,999,700", "2,999,999,700"]
+  expect_bundles(tab, "2,999,999,700")
   tab.click("Shopping list")
-  expect tab.texts(css(".fact dd"))[1..]
+  expect sheet_values(tab)[1..]
     == ["at least R$ 299,999,970,000,000,000.00", "at least R$ 59,999,994,000,000.00"]
 }
 

@@ -1,8 +1,14 @@
 import json
-import test_tabs { BrowserTab, css, open_tab }
+import test_tabs { BrowserTab, css, open_blank_tab, open_tab }
 import ./rules/catalog { Dye }
 import ./rules/design { Design, Ring }
-import ./rules/samples { fan_of }
+import ./rules/samples { fan_of, five_plumes }
+
+// The field of a line of Firebird's order, for which the page's own count is 11.
+pub const violet = "Our count of Violet ostrich, 60 cm"
+
+// The pixels across an A4 sheet, inside its margins.
+pub const a4_width = 688
 
 // Opens the page as someone would find it who had left this design in it.
 pub fn open_with(design: Design, showing: Str = "silhouette") -> BrowserTab {
@@ -10,6 +16,23 @@ pub fn open_with(design: Design, showing: Str = "silhouette") -> BrowserTab {
   tab.store(:unsent, "design", json.encode(design))
   tab
 }
+
+// With `is_still`, the phone asks for less motion, so the dancer doesn't turn.
+pub fn open_on_phone(width: Int, height: Int, showing: Str, is_still: Bool = false) -> BrowserTab {
+  tab = open_blank_tab()
+  tab.add_touch_screen()
+  if is_still { tab.set_reduced_motion(true) }
+  tab.resize(width, height)
+  tab.visit("/?show={showing}")
+  tab
+}
+
+// Another tab saves this design, and this one doesn't hear of it.
+pub fn miss_save(tab: BrowserTab, design: Design) {
+  tab.store(:unsent, "design", json.encode(design), is_heard: false)
+}
+
+pub fn named(name: Str) -> Design { Design { ..five_plumes(), name } }
 
 // The colors that the plan shows in a ring of five plumes, from left to right.
 pub fn drawn_colors(tab: BrowserTab, ring: Int = 1) -> Text {
@@ -49,6 +72,25 @@ pub fn add_to_store(tab: BrowserTab, color: Str, feather: Str, length: Int, coun
   tab.click(css("details[open] form button"))
 }
 
+// Some of these serve Firebird's gold lines, and those of 60 cm are too short.
+pub fn store_gold_pheasant(tab: BrowserTab) {
+  for (length, count) in [(110, "500"), (80, "60"), (60, "900")] {
+    add_to_store(tab, "Gold", "Pheasant", length, count)
+  }
+}
+
+// The gauges' weight and backward pull.
+pub fn loads(tab: BrowserTab) -> List<Text> { tab.texts(css(".gauge b")) }
+
+pub fn weight(tab: BrowserTab) -> Text { loads(tab)[0] }
+
+// The figures under the gauges, as in "Width 1.20 m".
+pub fn figures(tab: BrowserTab) -> List<Text> { tab.texts(css(".figures > div")) }
+
+// The facts at the top of a sheet, as in "Dancers 80", and then the same without their labels.
+pub fn sheet_facts(tab: BrowserTab) -> List<Text> { tab.texts(css(".fact")) }
+pub fn sheet_values(tab: BrowserTab) -> List<Text> { tab.texts(css(".fact dd")) }
+
 // One color's lines of the dye order.
 pub fn lines_under(tab: BrowserTab, dye: Dye) -> List<Text> {
   tab.texts(css("table[aria-label='{dye.label} bundles'] tbody tr"))
@@ -61,14 +103,12 @@ pub fn expect_bundles(tab: BrowserTab, total: Str) {
 
 // In print, the sheet has its verdict and one table of this many rows, none of which is cut off.
 pub fn expect_rows_on_paper(tab: BrowserTab, count: Int) {
-  // This is the width of an A4 sheet inside its margins.
-  width = 688
-  tab.resize(width, 1000)
+  tab.resize(a4_width, 1000)
   tab.set_printing(true)
   expect tab.is_visible(css(".paper .verdict"))
   rows = tab.bounding_boxes(css("tbody tr"))
   expect rows.size == count
-  expect rows.all(row => row.x >= 0.0 and row.x + row.width <= F64(width))
+  expect rows.all(row => row.x >= 0.0 and row.x + row.width <= F64(a4_width))
   expect tab.texts(css("td")).size == count * tab.texts(css("th")).size
 
   last = rows[count - 1]

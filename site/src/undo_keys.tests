@@ -1,9 +1,7 @@
 import test_tabs { BrowserTab, css, open_tab }
-import ./helpers { enter, expect_bundles, weigh }
+import ./helpers { enter, expect_bundles, violet, weigh, weight }
 
 with test_tabs
-
-const violet = "Our count of Violet ostrich, 60 cm"
 
 // Measuring the page moves a test to Chromium, whose Undo this is about.
 fn open_in_chromium(showing: Str) -> BrowserTab {
@@ -57,7 +55,7 @@ test "Ctrl+Z takes back a count but not a weight that's folded away, and nothing
   expect tab.value(violet) == ""
   expect_bundles(tab, "178")
   tab.reload()
-  expect tab.texts(css(".gauge b"))[0] == "5.17 kg"
+  expect weight(tab) == "5.17 kg"
   expect_too_heavy(tab, "0.17")
 
   tab.click("Workshop")

@@ -1,8 +1,8 @@
 import json
 import test_tabs { BrowserTab, css, open_blank_tab, open_tab }
 import ../helpers {
-  earlier_names, enter, expect_bundles, open_example, open_with, open_with_two_put_aside, two_tone,
-  weigh,
+  earlier_names, enter, expect_bundles, miss_save, named, open_example, open_with,
+  open_with_two_put_aside, two_tone, weigh, weight,
 }
 import ../rules/settings { Setting }
 import ../rules/workshop { Workshop }
@@ -16,8 +16,6 @@ fn open_frame_editor() -> BrowserTab {
   tab.click("Frame & trim")
   tab
 }
-
-fn weight(tab: BrowserTab) -> Text { tab.texts(css(".gauge b"))[0] }
 
 test "a frame and its trimmings change the weight, and outlast a reload" {
   tab = open_frame_editor()
@@ -91,7 +89,7 @@ test "a tab that missed another's save doesn't put the old limit back" {
 test "a tab that missed another's save doesn't put the old design back" {
   tab = open_frame_editor()
   for step in ["Crest", "Shell", "Undo"] { tab.click(step) }
-  tab.store(:unsent, "design", json.encode(examples.firebird), is_heard: false)
+  miss_save(tab, examples.firebird)
   tab.click(each("Sunburst", "Undo", "Redo"))
   tab.reload()
   expect tab.value("Design name") == "Firebird"
@@ -309,7 +307,7 @@ test "earlier designs that can't be read don't vanish in silence, or change the 
 test "however their list is damaged, and whenever that's found, the page says so" {
   set_time_limit(120s)
   saved = json.encode<List<Design>>([five_plumes(), two_tone()])
-  tab = open_with(Design { ..five_plumes(), name: "Toucan" })
+  tab = open_with(named("Toucan"))
   tab.store(:unsent, "shelf", saved)
   damaged = each(saved[..saved.size / 2], "", "null", saved.replace(`"sockets":16`, `"sockets":62`))
   moment = each("at once", "on opening the page", "on saving over it")

@@ -1,5 +1,7 @@
 import test_tabs { css }
-import ../helpers { enter, expect_rows_on_paper, open_with, two_tone }
+import ../helpers {
+  enter, expect_rows_on_paper, loads, open_with, sheet_facts, sheet_values, two_tone,
+}
 import ../rules/design { Design, Ring }
 import ../rules/examples
 import ../rules/layout
@@ -31,7 +33,7 @@ test "a lopsided ring has a line for every socket, however many there are" {
 
 test "the card has all six rings, from the outside in" {
   tab = open_with(six_rings(), "card")
-  expect tab.texts(css(".fact"))[1] == "Plumes in one fan 34"
+  expect sheet_facts(tab)[1] == "Plumes in one fan 34"
   expect tab.texts(css("h3")) == [
     "Ring 6: 9 ostrich plumes, 70 cm from the hub",
     "Ring 5: 7 pheasant plumes with crystal tips, 60 cm from the hub",
@@ -76,7 +78,7 @@ test "whoever follows the printed card fills each socket once, with the design's
 test "a trimming that a file lists twice is on the card once, as it's weighed" {
   tab = open_with(Design { ..five_plumes(), trimmings: [:fringe, :fringe] }, "card")
   enter(tab, "Headwind", "0")
-  expect tab.texts(css(".fact dd"))[2..4] == ["Bead fringe", "1.76 kg and 0.56 kg"]
+  expect sheet_values(tab)[2..4] == ["Bead fringe", "1.76 kg and 0.56 kg"]
 }
 
 test "the card follows the rings as they come and go" {
@@ -108,7 +110,7 @@ test "a printout has the whole card, and none of the controls" {
 test "the card's summary has the frame, the trimmings and the load" {
   tab = open_with(Design { ..five_plumes(), trimmings: [:collar, :medallion] }, "card")
   enter(tab, "Headwind", "0")
-  expect tab.texts(css(".fact dd")) == [
+  expect sheet_values(tab) == [
     "Half moon, leaning back 0°",
     "5",
     "Jeweled collar, Gold medallion",
@@ -116,15 +118,14 @@ test "the card's summary has the frame, the trimmings and the load" {
     "80",
   ]
   enter(tab, "Dancers", "1200")
-  expect tab.texts(css(".fact"))[4] == "Fans to make 1,200"
+  expect sheet_facts(tab)[4] == "Fans to make 1,200"
 }
 
 test "the card has the trimmings as they were switched on, and the other views in a fixed order" {
   tab = open_with(examples.firebird, "card")
   for step in ["Frame & trim", "Fairy lights", "Bead fringe"] { tab.click(step) }
-  expect tab.texts(css(".gauge b")) == ["4.90 kg", "3.29 kg"]
-  expect tab.texts(css(".fact dd"))[2]
-    == "Gold medallion, Jeweled collar, Fairy lights, Bead fringe"
+  expect loads(tab) == ["4.90 kg", "3.29 kg"]
+  expect sheet_values(tab)[2] == "Gold medallion, Jeweled collar, Fairy lights, Bead fringe"
   for (showing, first) in [("Shopping list", 14), ("Load", 5)] {
     tab.click(showing)
     expect tab.texts(css("tbody td:first-child"))[first..first + 4]

@@ -1,5 +1,5 @@
 import test_tabs { css }
-import ../helpers { enter, open_with, stripes, two_tone }
+import ../helpers { enter, figures, open_with, stripes, two_tone }
 import ../rules/design { Design, Ring }
 import ../rules/examples
 import ../rules/samples { fan_of, goose_crest }
@@ -37,8 +37,7 @@ test "a dancer who sticks out past a lopsided fan takes 40 cm on that side" {
     "Room for 11 abreast, so the group makes 8 rows",
     "With 30 cm between fans, a full row takes 12.46 m of the avenue's 13.00 m.",
   ]
-  figures = tab.texts(css(".figures > div"))
-  expect figures[0] == "Width 0.78 m" and figures[2] == "Dancers abreast 11"
+  expect figures(tab)[0] == "Width 0.78 m" and figures(tab)[2] == "Dancers abreast 11"
 }
 
 test "with no space between fans, bodies still don't overlap them" {
@@ -48,13 +47,13 @@ test "with no space between fans, bodies still don't overlap them" {
     "Room for 14 abreast, so the group makes 6 rows",
     "With 0 cm between fans, a full row takes 12.60 m of the avenue's 13.00 m.",
   ]
-  expect tab.texts(css(".figures > div"))[0] == "Width 0.82 m"
+  expect figures(tab)[0] == "Width 0.82 m"
 }
 
 test "a symmetrical fan takes its own width, or the dancer's if that's more" {
   small = Design { ..goose_crest(15, 15, 15), is_symmetrical: true }
   (design, abreast) = each((small, 12), (examples.firebird, 4))
-  expect open_with(design).texts(css(".figures > div"))[2] == "Dancers abreast {abreast}"
+  expect figures(open_with(design))[2] == "Dancers abreast {abreast}"
 }
 
 test "a fan that fits the avenue alone, but not with its dancer, is too wide" {

@@ -1,5 +1,5 @@
 import test_tabs { css, open_tab }
-import ../helpers { enter, open_with }
+import ../helpers { enter, figures, loads, open_with }
 import ../rules/design { Design, Ring }
 import ../rules/examples
 import ../rules/samples { fan_of, five_plumes, six_rings }
@@ -8,7 +8,14 @@ with test_tabs
 
 test "the figures are the design's own" {
   tab = open_with(five_plumes())
-  expect tab.texts(css(".figures dd")) == ["1.20 m", "4", "8", "5", "400", "10"]
+  expect figures(tab) == [
+    "Width 1.20 m",
+    "Bald gaps 4",
+    "Dancers abreast 8",
+    "Plumes in a fan 5",
+    "Plumes for 80 dancers 400",
+    "Bundles, with spares 10",
+  ]
   expect tab.texts(css(".verdict li")) == ["It has 4 bald gaps."]
 }
 
@@ -16,9 +23,8 @@ test "the figures take in all six rings" {
   // The fifth ring is the widest, at 60 + 100 cm each way. The lots are 6, 8, 11, 25 and 13
   // bundles.
   tab = open_with(six_rings())
-  figures = tab.texts(css(".figures > div"))
-  expect figures[0] == "Width 3.20 m"
-  expect figures[2..] == [
+  expect figures(tab)[0] == "Width 3.20 m"
+  expect figures(tab)[2..] == [
     "Dancers abreast 3",
     "Plumes in a fan 34",
     "Plumes for 80 dancers 2,720",
@@ -33,7 +39,7 @@ test "going over either limit takes the ready mark away, and shows in the figure
 
   tab.store(:unsent, "workshop", `{"headwind": 0, "weight_limit": 2110}`)
   expect tab.is_visible("Not ready") and not tab.is_visible("Ready to make")
-  expect tab.texts(css(".gauge b")) == ["2.12 kg", "0.66 kg"]
+  expect loads(tab) == ["2.12 kg", "0.66 kg"]
   expect tab.texts(css(".gauge.over small")) == ["limit 2.11 kg"]
   expect tab.texts(css(".verdict li")) == ["It weighs 0.01 kg too much."]
 

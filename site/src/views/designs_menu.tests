@@ -2,8 +2,8 @@ import json
 import random
 import test_tabs { BrowserTab, css, open_tab, role }
 import ../helpers {
-  choose_file, drawn_colors, earlier_names, enter, expect_bundles, is_kept, open_example, open_with,
-  open_with_two_put_aside,
+  choose_file, drawn_colors, earlier_names, enter, expect_bundles, is_kept, miss_save, named,
+  open_example, open_with, open_with_two_put_aside, violet,
 }
 import ../rules/design { Design }
 import ../rules/examples
@@ -90,7 +90,7 @@ test "opening a design puts aside the one that was saved last, even if this tab 
   tab = open_with(examples.firebird)
   tab.type("Design name", "Toucan")
   macaw = Design { ..examples.firebird, name: "Macaw" }
-  tab.store(:unsent, "design", json.encode(macaw), is_heard: false)
+  miss_save(tab, macaw)
   open_example(tab, "Amazon")
   expect tab.value("Design name") == "Amazon" and earlier_names(tab) == ["Macaw"]
 }
@@ -171,7 +171,7 @@ test "the keyboard can remove a design, but one Enter too many doesn't" {
 test "only the chosen one of three namesakes goes, although this tab missed another's save" {
   set_time_limit(120s)
   tab = open_with_namesakes()
-  toucan = Design { ..five_plumes(), name: "Toucan" }
+  toucan = named("Toucan")
   tab.store(:unsent, "shelf", json.encode([toucan] + namesakes), is_heard: false)
   choose_to_remove(tab, 2)
   tab.click("Remove")
@@ -218,8 +218,6 @@ test "a removal from a list that can no longer be read says so" {
   expect saved_shelf(tab) == namesakes[1..] and tab.has_text(css(".lost"), "earlier designs")
 }
 
-const violet = "Our count of Violet ostrich, 60 cm"
-
 test "a design that can't be put aside is only replaced after a yes" {
   set_time_limit(120s)
   tab = open_tab("/?show=dye")
@@ -252,7 +250,7 @@ test "the notice names the design that Undo brings back, even if this tab missed
   tab = open_with(examples.firebird)
   tab.type("Design name", "Toucan")
   macaw = Design { ..examples.firebird, name: "Macaw" }
-  tab.store(:unsent, "design", json.encode(macaw), is_heard: false)
+  miss_save(tab, macaw)
   open_example(tab, "Amazon")
   expect tab.is_visible("Opened Amazon. Undo brings back Macaw.")
   tab.click("Undo")

@@ -1,7 +1,8 @@
 import json
 import test_tabs { BrowserTab, css }
 import ../helpers {
-  add_to_store, enter, expect_bundles, expect_rows_on_paper, lines_under, open_with, unfold,
+  a4_width, add_to_store, enter, expect_bundles, expect_rows_on_paper, figures, lines_under,
+  open_with, sheet_facts, sheet_values, store_gold_pheasant, unfold, violet,
 }
 import ../rules/catalog { Dye, Feather }
 import ../rules/design { Design, Ring }
@@ -14,7 +15,7 @@ with test_tabs
 
 test "the order lists each color's bundles for eighty dancers and their spares" {
   tab = open_with(five_plumes(), "dye")
-  expect tab.texts(css(".fact"))
+  expect sheet_facts(tab)
     == ["Dancers 80", "Plumes worn 400", "Spares, at 10% 40", "Bundles of 50 10"]
   expect tab.texts(css("h3")) == ["Gold: 6 bundles", "Scarlet: 4 bundles"]
   expect tab.texts(css("thead tr"))[0]
@@ -38,7 +39,7 @@ test "the order follows the workshop's numbers, and plumes that were painted by 
   expect tab.texts(css("tbody tr"))[2] == "Ostrich, 60 cm 1 33 3 35 2"
 
   // Each line's spares are rounded up, to 5, 5 and 3.
-  expect tab.texts(css(".fact"))
+  expect sheet_facts(tab)
     == ["Dancers 33", "Plumes worn 165", "Spares, at 7% 13", "Bundles of 35 8"]
 }
 
@@ -51,7 +52,7 @@ test "thousands have commas, in the lines and in the headings" {
 
 test "the order has all six rings, and rings of the same plume share a line" {
   tab = open_with(six_rings(), "dye")
-  expect tab.texts(css(".fact dd")) == ["80", "2,720", "272", "63"]
+  expect sheet_values(tab) == ["80", "2,720", "272", "63"]
   expect tab.texts(css("h3, tbody tr")) == [
     "White: 6 bundles",
     "Goose, 20 cm 3 240 24 50 6",
@@ -85,29 +86,26 @@ test "a feather's own bundle size is used for its lines alone, and each line giv
   expect lines_under(tab, :gold)[0] == "Ostrich, 40 cm 6 480 48 50 11"
   expect lines_under(tab, :gold)[5] == "Pheasant, 100 cm 5 400 40 12 37"
   expect lines_under(tab, :scarlet).has("Pheasant, 80 cm 6 480 48 12 44")
-  expect tab.texts(css(".fact:last-child, .figures > :last-child"))
-    == ["Bundles 338", "Bundles, with spares 338"]
+  expect sheet_facts(tab).last() == "Bundles 338"
+  expect figures(tab).last() == "Bundles, with spares 338"
 
   unfold(tab, "Bundle sizes")
   tab.type("Pheasant plumes in a bundle", "")
-  expect tab.texts(css(".fact:last-child")) == ["Bundles of 50 178"]
+  expect sheet_facts(tab).last() == "Bundles of 50 178"
 }
 
 test "the total names a size only if it's the one that every line uses" {
   tab = open_with(five_plumes(), "dye")
   unfold(tab, "Bundle sizes")
   tab.type("Ostrich plumes in a bundle", "100")
-  expect tab.texts(css(".fact:last-child")) == ["Bundles of 100 5"]
+  expect sheet_facts(tab).last() == "Bundles of 100 5"
 }
 
 test "each line shows what it takes from the store, and looking uses nothing up" {
   set_time_limit(120s)
   tab = open_with(examples.firebird, "dye")
   scarlet = lines_under(tab, :scarlet)
-  for (length, count) in [(110, "500"), (80, "60"), (60, "900")] {
-    add_to_store(tab, "Gold", "Pheasant", length, count)
-  }
-
+  store_gold_pheasant(tab)
   for _ in 0..2 {
     expect tab.texts(css(".paper thead tr"))[0]
       == "Plume In a fan Group Spares From the store Bundle size Bundles Our count"
@@ -119,7 +117,7 @@ test "each line shows what it takes from the store, and looking uses nothing up"
     ]
     expect lines_under(tab, :scarlet).map(line => line.replace(" 0 50 ", " 50 ")) == scarlet
     expect tab.is_visible("Gold: 50 bundles")
-    expect tab.texts(css(".fact"))[3..] == ["From the store 544", "Bundles of 50 165"]
+    expect sheet_facts(tab)[3..] == ["From the store 544", "Bundles of 50 165"]
 
     tab.click("Print the dye order")
     tab.reload()
@@ -134,18 +132,12 @@ test "paper has every column but Our count, and the store's only if something co
   tab = open_with(examples.firebird, "dye")
   (has_store, store_heading, gold, total) =
     each((true, " From the store", 50, "169"), (false, "", 63, "182"))
-  if has_store {
-    for (length, count) in [(110, "500"), (80, "60"), (60, "900")] {
-      add_to_store(tab, "Gold", "Pheasant", length, count)
-    }
-  }
-
-  tab.type("Our count of Violet ostrich, 60 cm", "15")
+  if has_store { store_gold_pheasant(tab) }
+  tab.type(violet, "15")
   tab.type("Our count of Gold ostrich, 40 cm", "3")
   expect_bundles(tab, total)
 
-  // This is the width of an A4 sheet inside its margins.
-  tab.resize(688, 1000)
+  tab.resize(a4_width, 1000)
   tab.set_printing(true)
   expect tab.is_visible("Gold: {gold} bundles")
   expect tab.texts(css("table[aria-label='Gold bundles'] thead tr"))
@@ -213,6 +205,5 @@ test "whoever dyes what the sheet says can dress the group, and has the spares l
   }
 
   expect worn.is_empty()
-  expect tab.texts(css(".fact:last-child dd, .figures > :last-child dd"))
-    == [total.with_commas(), total.with_commas()]
+  expect_bundles(tab, total.with_commas())
 }

@@ -1,5 +1,5 @@
 import test_tabs { css }
-import ../helpers { enter, open_with }
+import ../helpers { enter, loads, open_with }
 import ../rules/catalog { Trimming }
 import ../rules/design { Design }
 import ../rules/model
@@ -18,7 +18,7 @@ test "the parts add up to the gauges" {
     "Jeweled collar 600 -377",
     "Headwind 0 0",
   ]
-  expect tab.texts(css(".gauge b")) == ["2.23 kg", "0.17 kg"]
+  expect loads(tab) == ["2.23 kg", "0.17 kg"]
 }
 
 test "every part of the fullest design is listed, with the workshop's wind" {
@@ -44,5 +44,5 @@ test "every part of the fullest design is listed, with the workshop's wind" {
     else panic("the last row is the wind's")
   wind = model.wind(six_rings(), 25)
   expect F64(shown).is_near(wind.pull, wind.margin)
-  expect tab.texts(css(".gauge b")) == ["3.93 kg", kilograms(945 + shown)]
+  expect loads(tab) == ["3.93 kg", kilograms(945 + shown)]
 }

@@ -1,11 +1,9 @@
 import test_tabs { BrowserTab, css, open_tab }
-import ../helpers { enter, open_example, open_with, unfold, weigh }
+import ../helpers { enter, loads, open_example, open_with, unfold, weigh, weight }
 import ../rules/examples
 import ../rules/samples { five_plumes }
 
 with test_tabs
-
-fn loads(tab: BrowserTab) -> List<Text> { tab.texts(css(".gauge b")) }
 
 test "the workshop's weights decide the verdict of any design, and outlast a reload" {
   set_time_limit(120s)
@@ -18,9 +16,9 @@ test "the workshop's weights decide the verdict of any design, and outlast a rel
 
   open_example(tab, "Amazon")
   tab.reload()
-  expect loads(tab)[0] == "3.88 kg"
+  expect weight(tab) == "3.88 kg"
   weigh(tab, "Ostrich, 80 cm", "")
-  expect loads(tab)[0] == "3.61 kg"
+  expect weight(tab) == "3.61 kg"
 }
 
 test "a weight that's refused leaves the earlier one in use" {
@@ -31,7 +29,7 @@ test "a weight that's refused leaves the earlier one in use" {
     == ["Enter 0.01 to 10000, with up to two decimals. It's still 2100."]
   tab.reload()
   unfold(tab, "Weights")
-  expect tab.value("Weight of Shell frame") == "2100" and loads(tab)[0] == "4.77 kg"
+  expect tab.value("Weight of Shell frame") == "2100" and weight(tab) == "4.77 kg"
 }
 
 test "a mistake in a blank field leaves the guess in use" {
@@ -39,7 +37,7 @@ test "a mistake in a blank field leaves the guess in use" {
   weigh(tab, "Shell frame", "2.100")
   expect tab.texts(css(".refusal"))
     == ["Enter 0.01 to 10000, with up to two decimals. It's still blank."]
-  expect loads(tab)[0] == "4.07 kg"
+  expect weight(tab) == "4.07 kg"
 }
 
 test "a lighter collar can put a design over the limit for pull" {
@@ -105,12 +103,12 @@ test "two tabs share the weights, and one that missed a save doesn't erase it" {
   first = open_with(examples.firebird)
   second = open_tab("/?show=card")
   weigh(first, "Shell frame", "2100")
-  expect loads(second)[0] == "4.77 kg"
+  expect weight(second) == "4.77 kg"
 
   saved = first.stored(:unsent, "materials") else panic("a weight was given")
   first.store(:unsent, "materials", saved.replace("210000", "220000"), is_heard: false)
   weigh(second, "Jeweled collar", "250")
-  expect loads(first)[0] == "4.52 kg" and loads(second)[0] == "4.52 kg"
+  expect weight(first) == "4.52 kg" and weight(second) == "4.52 kg"
 }
 
 test "a weight or a price can't have a sign or a third decimal" {
@@ -132,5 +130,5 @@ test "a mistake that's typed over a weight goes back to the one from before the 
   tab = open_with(examples.firebird)
   unfold(tab, "Weights")
   for text in ["2500", "lots"] { tab.type("Weight of Shell frame", text) }
-  expect tab.has_text(css(".refusal"), "It's still blank.") and loads(tab)[0] == "4.07 kg"
+  expect tab.has_text(css(".refusal"), "It's still blank.") and weight(tab) == "4.07 kg"
 }

@@ -1,14 +1,12 @@
 // Opens a design in each way, over a design in each state, with and without room to save.
 import json
 import test_tabs { BrowserTab, css, open_tab }
-import ../helpers { choose_file, earlier_names, is_kept, open_example, open_with }
+import ../helpers { choose_file, earlier_names, is_kept, miss_save, named, open_example, open_with }
 import ../rules/design { Design }
 import ../rules/examples
 import ../rules/samples { five_plumes }
 
 with test_tabs
-
-fn named(name: Str) -> Design { Design { ..five_plumes(), name } }
 
 type Source = example | file | earlier
 
@@ -26,10 +24,6 @@ fn is_asking(tab: BrowserTab) -> Bool { tab.is_visible("Open anyway") }
 
 fn open_earlier(tab: BrowserTab, name: Str) {
   for step in ["Earlier designs", name] { tab.click(step) }
-}
-
-fn save_from_other_tab(tab: BrowserTab, design: Design) {
-  tab.store(:unsent, "design", json.encode(design), is_heard: false)
 }
 
 fn rename_without_saving(tab: BrowserTab) {
@@ -56,10 +50,10 @@ fn arrange(tab: BrowserTab, mine: Mine) -> List<Design> {
       if is_asking(tab) { tab.click("Open anyway") }
       tab.click("Undo")
     }
-    :changed_in_other_tab => save_from_other_tab(tab, named("Toucan"))
+    :changed_in_other_tab => miss_save(tab, named("Toucan"))
     :saved_over_by_other_tab => {
       rename_without_saving(tab)
-      save_from_other_tab(tab, named("Macaw"))
+      miss_save(tab, named("Macaw"))
       return [named("Toucan"), named("Macaw")]
     }
   }
@@ -124,7 +118,7 @@ test "a yes doesn't cover a design that another tab has saved since the question
 
 test "the design that this tab shows can be opened over one whose save it missed" {
   tab = open_tab("/?show=silhouette")
-  save_from_other_tab(tab, named("Macaw"))
+  miss_save(tab, named("Macaw"))
   open_example(tab, "Firebird")
   tab.reload()
   expect tab.value("Design name") == "Firebird" and earlier_names(tab) == ["Macaw"]

@@ -1,10 +1,12 @@
 // The workshop's own counts of bundles, as they're typed on the dye order.
 import test_tabs { BrowserTab, css, open_tab }
-import ../helpers { add_to_store, enter, expect_bundles, lines_under, open_example }
+import ../helpers {
+  add_to_store, enter, expect_bundles, lines_under, open_example, sheet_facts, sheet_values,
+  store_gold_pheasant, violet, weight,
+}
 
 with test_tabs
 
-const violet = "Our count of Violet ostrich, 60 cm"
 const gold = "Our count of Gold pheasant, 100 cm"
 const our_violet = "Ostrich, 60 cm 6 480 48 50 ours: 15 page's: 11"
 const the_pages_violet = "Ostrich, 60 cm 6 480 48 50 11"
@@ -16,14 +18,14 @@ fn open_with_15() -> BrowserTab {
   tab
 }
 
-fn to_buy(tab: BrowserTab) -> List<Text> { tab.texts(css(".paper tbody tr")) }
+fn sheet_rows(tab: BrowserTab) -> List<Text> { tab.texts(css(".paper tbody tr")) }
 
 test "our count is shown beside the page's, and the totals and costs follow it until it's cleared" {
   set_time_limit(120s)
   tab = open_with_15()
   expect lines_under(tab, :violet) == [our_violet] and tab.is_visible("Violet: 15 bundles")
   expect_bundles(tab, "182")
-  expect tab.texts(css(".gauge b"))[0] == "4.07 kg"
+  expect weight(tab) == "4.07 kg"
   expect tab.texts(css(".verdict")) == ["Ready to make", "Ready to make"]
 
   tab.set_printing(true)
@@ -32,8 +34,8 @@ test "our count is shown beside the page's, and the totals and costs follow it u
 
   tab.click("Shopping list")
   tab.type("Price of Ostrich, 60 cm", "6")
-  expect to_buy(tab)[3] == "Ostrich, 60 cm 30 bundles of 50 R$ a plume R$ 9,000.00"
-  expect tab.texts(css(".fact dd"))[1..] == ["at least R$ 9,000.00", "at least R$ 112.50"]
+  expect sheet_rows(tab)[3] == "Ostrich, 60 cm 30 bundles of 50 R$ a plume R$ 9,000.00"
+  expect sheet_values(tab)[1..] == ["at least R$ 9,000.00", "at least R$ 112.50"]
 
   tab.click("Dye order")
   tab.type(violet, "")
@@ -68,7 +70,7 @@ test "anything but a whole number of up to seven digits is refused, on paper too
     expect_bundles(tab, "182")
     tab.set_printing(true)
     expect lines_under(tab, :violet) == [our_violet]
-    expect tab.texts(css(".fact:last-child dd")) == ["182"]
+    expect sheet_facts(tab).last() == "Bundles of 50 182"
     tab.set_printing(false)
   }
 }
@@ -167,10 +169,7 @@ test "a count is kept while its line is gone, and while the group changes" {
 test "stored plumes that our count doesn't need go to the shorter lines" {
   set_time_limit(120s)
   tab = open_tab("/?show=dye")
-  for (length, count) in [(110, "500"), (80, "60"), (60, "900")] {
-    add_to_store(tab, "Gold", "Pheasant", length, count)
-  }
-
+  store_gold_pheasant(tab)
   tab.type(gold, "9")
   expect lines_under(tab, :gold)[2..] == [
     "Pheasant, 70 cm 2 160 16 0 50 4",
@@ -180,7 +179,7 @@ test "stored plumes that our count doesn't need go to the shorter lines" {
   ]
   expect_bundles(tab, "165")
   tab.click("Shopping list")
-  expect to_buy(tab).filter(line => line.starts_with("Pheasant"))[2..] == [
+  expect sheet_rows(tab).filter(line => line.starts_with("Pheasant"))[2..] == [
     "Pheasant, 80 cm 14 bundles of 50 R$ a plume No price",
     "Pheasant, 100 cm 9 bundles of 50 R$ a plume No price",
   ]

@@ -1,6 +1,8 @@
 import json
 import test_tabs { BrowserTab, css }
-import ../helpers { add_to_store, expect_rows_on_paper, open_example, open_with, unfold, weigh }
+import ../helpers {
+  add_to_store, expect_rows_on_paper, open_example, open_with, store_gold_pheasant, unfold, weigh,
+}
 import ../rules/catalog { Feather, Trimming }
 import ../rules/design { Design, Ring }
 import ../rules/examples
@@ -40,10 +42,7 @@ test "Firebird's list has sixteen lines" {
 
 test "the list leaves out what the store has, and gives each feather's bundle size" {
   tab = open_with(examples.firebird, "shopping")
-  for (length, count) in [(110, "500"), (80, "60"), (60, "900")] {
-    add_to_store(tab, "Gold", "Pheasant", length, count)
-  }
-
+  store_gold_pheasant(tab)
   expect to_buy(tab)[7..10] == [
     "Pheasant, 80 cm: 17 bundles of 50",
     "Pheasant, 90 cm: 6 bundles of 50",

@@ -1,15 +1,7 @@
-import test_tabs { BrowserTab, css, open_blank_tab }
-import ../helpers { expect_bundles }
+import test_tabs { BrowserTab, css }
+import ../helpers { expect_bundles, open_on_phone }
 
 with test_tabs
-
-fn open_on_phone() -> BrowserTab {
-  tab = open_blank_tab()
-  tab.add_touch_screen()
-  tab.resize(390, 844)
-  tab.visit("/?show=dye")
-  tab
-}
 
 // Puts a finger this share of the way along the slider, and gives its place there.
 fn land_on(tab: BrowserTab, slider: Str, share: F64) -> (F64, F64) {
@@ -37,7 +29,7 @@ test "a swipe up from a slider scrolls the page, and leaves the design alone" {
     ("Lean back", "8"),
   )
 
-  tab = open_on_phone()
+  tab = open_on_phone(390, 844, "dye")
   section = if slider == "Lean back" { "Frame & trim" } else { "Rings" }
   tab.click(section)
   swipe_up_from(tab, slider)
@@ -51,7 +43,7 @@ test "a swipe up from a slider scrolls the page, and leaves the design alone" {
 
 test "a tap sets a slider, but not if the phone is turned under the finger" {
   set_time_limit(120s)
-  tab = open_on_phone()
+  tab = open_on_phone(390, 844, "dye")
   is_turned = each(false, true)
   _ = land_on(tab, "End length", 0.93)
   if is_turned { tab.resize(844, 390) }
@@ -61,7 +53,7 @@ test "a tap sets a slider, but not if the phone is turned under the finger" {
 
 test "a finger's slide is one step to undo, which a swipe doesn't take from Redo" {
   set_time_limit(120s)
-  tab = open_on_phone()
+  tab = open_on_phone(390, 844, "dye")
   slider = "Center length"
   (_, y) = land_on(tab, slider, 0.65)
   tab.finger_move(slider, tab.bounding_box(slider).width, y)

@@ -1,5 +1,5 @@
 import test_tabs { BrowserTab, css, open_tab }
-import ../helpers { add_to_store, open_with, unfold }
+import ../helpers { add_to_store, expect_bundles, open_with, unfold }
 import ../rules/examples
 
 with test_tabs
@@ -9,25 +9,26 @@ fn listed(tab: BrowserTab) -> List<Text> {
   tab.texts(css(".stored td:first-child")).map(name => "{name}: {tab.value("Count of {name}")}")
 }
 
-fn bundles(tab: BrowserTab) -> Text { tab.texts(css(".figures > :last-child dd"))[0] }
-
 test "plumes are added, changed and removed, and the bundles follow" {
   set_time_limit(120s)
-  tab = open_with(examples.firebird)
+  tab = open_with(examples.firebird, "dye")
   expect listed(tab) == [] and tab.is_visible("The store is empty.")
   add_to_store(tab, "Violet", "Ostrich", 60, "27")
   add_to_store(tab, "White", "Ostrich", 70, "1000")
   expect listed(tab) == ["White ostrich, 70 cm: 1000", "Violet ostrich, 60 cm: 27"]
-  expect bundles(tab) == "178" and tab.texts(css("summary"))[2] == "The store 1,027 plumes"
+  expect tab.texts(css("summary"))[2] == "The store 1,027 plumes"
+  expect_bundles(tab, "178")
 
   tab.type("Count of Violet ostrich, 60 cm", "28")
   tab.reload()
-  expect listed(tab)[1] == "Violet ostrich, 60 cm: 28" and bundles(tab) == "177"
+  expect listed(tab)[1] == "Violet ostrich, 60 cm: 28"
+  expect_bundles(tab, "177")
 
   tab.click("Remove Violet ostrich, 60 cm")
   expect tab.is_visible("Removed Violet ostrich, 60 cm. Its count was 28.")
   tab.reload()
-  expect listed(tab) == ["White ostrich, 70 cm: 1000"] and bundles(tab) == "178"
+  expect listed(tab) == ["White ostrich, 70 cm: 1000"]
+  expect_bundles(tab, "178")
 }
 
 test "a stock has one count, and the button says when that would be replaced" {

@@ -1,5 +1,5 @@
 import test_tabs { css }
-import ../helpers { enter, open_with }
+import ../helpers { enter, figures, open_with }
 import ../rules/design { Ring }
 import ../rules/examples
 import ../rules/samples { fan_of, five_plumes }
@@ -14,7 +14,14 @@ test "the group's size and the avenue's width change the figures, and outlast a 
   tab.reload()
 
   // The lots are 660, 660 and 330 plumes. Four fans and three spaces are exactly 5.7 m.
-  expect tab.texts(css(".figures dd")) == ["1.20 m", "4", "4", "5", "1,500", "35"]
+  expect figures(tab) == [
+    "Width 1.20 m",
+    "Bald gaps 4",
+    "Dancers abreast 4",
+    "Plumes in a fan 5",
+    "Plumes for 300 dancers 1,500",
+    "Bundles, with spares 35",
+  ]
 }
 
 test "lowering a limit, with a decimal comma, takes the ready mark away" {
