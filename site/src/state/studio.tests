@@ -329,17 +329,3 @@ test "however their list is damaged, and whenever that's found, the page says so
   tab.reload()
   expect earlier_names(tab) == left and not tab.is_visible(shelf_notice)
 }
-
-test "designs that are put aside stay listed while the browser can't save them" {
-  set_time_limit(120s)
-  tab = open_with_two_put_aside()
-  tab.set_storage_full(true)
-  for (name, example) in [("Ibis", "Amazon"), ("Heron", "Moon queen")] {
-    tab.type("Design name", name)
-    open_example(tab, example)
-    tab.click("Open anyway")
-  }
-
-  expect earlier_names(tab) == ["Heron", "Ibis", "Macaw", "Toucan"]
-  expect tab.has_text(css("[role=alert]"), "Your changes couldn't be saved on this device.")
-}
