@@ -6,6 +6,7 @@ import sys
 
 sys.dont_write_bytecode = True
 from support import chromium
+from support.samples import materials_with
 
 CTRL, SHIFT = 2, 8
 
@@ -54,7 +55,7 @@ def everything_saved(tab):
 def begin(tab):
     tab.evaluate("localStorage.clear()")
     store = [[{"dye": "gold", "feather": "goose", "length": 20}, 500]]
-    tab.save("materials", {"weights": [], "bundle_sizes": [], "store": store, "prices": [], "is_stand_in": False})
+    tab.save("materials", materials_with(store=store))
     tab.visit("/?show=dye", until=".stage")
     tab.choose_tab("Workshop")
 

@@ -6,10 +6,9 @@ import sys
 
 sys.dont_write_bytecode = True
 from support import chromium, pdf
+from support.chromium import A4, A5, PAPERS
+from support.samples import materials_with, ring
 
-A4 = (8.27, 11.69)
-A5 = (5.83, 8.27)
-PAPERS = [A4, (8.5, 11), (11.69, 8.27), A5]
 READY, NOT_READY = "Ready to make", "Not ready"
 SHEETS = ["card", "dye", "shopping"]
 COLORS = "white canary gold tangerine scarlet wine rose fuchsia violet royal sky turquoise emerald lime black".split()
@@ -43,15 +42,6 @@ def lines_of(pages):
     return [line for page in pages for line in page.lines()]
 
 
-def ring(feather, sockets, length, colors):
-    lengths = {f"{place}_length": length for place in ["left", "center", "right"]}
-    return {"feather": feather, "sockets": sockets, "colors": colors, **lengths}
-
-
-def materials_with(**given):
-    return {"weights": [], "bundle_sizes": [], "store": [], "prices": [], "is_stand_in": False, **given}
-
-
 def overweight_firebird_is_not_ready_on_any_page(tab):
     for view in ["card", "dye"]:
         pages = printed(tab, view, None, {"weight_limit": 4000})
@@ -79,7 +69,7 @@ def the_largest_order_from_the_fullest_store_is_printed_whole(tab):
         prices=[[item, 10_000_000] for item in items],
     )
     rings = [
-        {**ring(feather, 61, 130, COLORS[at : at + 8]), "center_length": 15, "tip": ["crystal", "mirror"][at % 2]}
+        {**ring(feather, 61, COLORS[at : at + 8], 130, 15, 130), "tip": ["crystal", "mirror"][at % 2]}
         for at, feather in enumerate([*SOLD, "pheasant"])
     ]
     design = {"name": "Largest", "frame": "sunburst", "is_symmetrical": False, "rings": rings}
@@ -96,7 +86,7 @@ def the_largest_order_from_the_fullest_store_is_printed_whole(tab):
 
 def our_counts_are_printed_with_the_pages(tab):
     counts = [[{"dye": dye, "feather": "ostrich", "length": 60}, count] for dye, count in [("gold", 15), ("violet", 5)]]
-    rings = [ring("ostrich", 6, 60, [dye]) for dye in ["gold", "violet"]]
+    rings = [ring("ostrich", 6, [dye], 60, 60, 60) for dye in ["gold", "violet"]]
     design = {"name": "Toucan", "frame": "half_moon", "rings": rings, "own_counts": counts}
     for paper in PAPERS:
         text = " ".join(page.text() for page in printed(tab, "dye", design, {}, paper))
@@ -115,7 +105,7 @@ def the_first_page_has_the_loads_their_limits_and_the_wind(tab):
 
 
 def a_table_that_runs_over_a_page_keeps_all_its_rows(tab):
-    rings = [ring("ostrich", 61, 80, ["gold"])]
+    rings = [ring("ostrich", 61, ["gold"], 80, 80, 80)]
     design = {"name": "Toucan", "frame": "half_moon", "is_symmetrical": False, "rings": rings}
     pages = printed(tab, "card", design, {})
 
@@ -128,7 +118,7 @@ def a_table_that_runs_over_a_page_keeps_all_its_rows(tab):
 
 
 def the_longest_card_is_printed_whole(tab):
-    rings = [ring("pheasant", 61, 130, ["gold"])] * 6
+    rings = [ring("pheasant", 61, ["gold"], 130, 130, 130)] * 6
     design = {"name": "Largest", "frame": "sunburst", "is_symmetrical": False, "rings": rings}
     pages = printed(tab, "card", design, {})
     expect_on_every_page(pages, "Largest", NOT_READY)
@@ -139,7 +129,7 @@ def drawn(lot, name):
     feathers = ["goose", "rooster", "ostrich", "peacock", "pheasant"]
     colors = ["white", "canary", "gold", "scarlet", "wine", "violet", "royal", "sky", "lime", "black"]
     rings = [
-        {**ring(lot.choice(feathers), lot.randint(3, 61), 130, lot.sample(colors, 8)), "center_length": 15}
+        ring(lot.choice(feathers), lot.randint(3, 61), lot.sample(colors, 8), 130, 15, 130)
         for _ in range(lot.randint(1, 6))
     ]
     return {"name": name, "frame": "sunburst", "is_symmetrical": lot.random() < 0.5, "rings": rings}

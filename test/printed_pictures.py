@@ -6,9 +6,8 @@ import sys
 
 sys.dont_write_bytecode = True
 from support import chromium, pdf
-
-A4 = (8.27, 11.69)
-PAPERS = [A4, (8.5, 11), (11.69, 8.27), (5.83, 8.27)]
+from support.chromium import A4, PAPERS
+from support.samples import ring
 
 
 def expect_true_picture(tab, view, window, paper, heading):
@@ -40,8 +39,7 @@ def any_picture_prints_true_from_any_window_on_any_paper(tab):
     extremes = [(320, 568), (844, 390), (1000, 400), (1280, 250), (3840, 800), (900, 2400)]
     drawn = [(lot.randint(320, 2600), lot.randint(320, 1500)) for _ in range(6)]
     for at, window in enumerate(extremes + drawn):
-        ring = {"feather": "pheasant", "sockets": 9, "colors": ["gold"], "left_length": 60, "right_length": 90}
-        rings = [{**ring, "center_length": lot.randint(50, 130)} for _ in range(lot.randint(1, 6))]
+        rings = [ring("pheasant", 9, ["gold"], 60, lot.randint(50, 130), 90) for _ in range(lot.randint(1, 6))]
         tab.save("design", {"name": "Toucan", "frame": "sunburst", "rings": rings})
         for turn, view in enumerate(["dancer", "load", "avenue"]):
             expect_true_picture(tab, view, window, PAPERS[(at + turn) % 4], ["Toucan", "Not ready"])

@@ -8,9 +8,10 @@ import time
 
 sys.dont_write_bytecode = True
 from support import chromium
+from support.samples import ring
 
 # Goose isn't sold this long, and the ends differ, so a slider doesn't show all that it would change.
-RING = {"feather": "goose", "sockets": 19, "colors": ["gold", "lime"], "left_length": 24, "center_length": 60, "right_length": 30}
+RING = ring("goose", 19, ["gold", "lime"], 24, 60, 30)
 DESIGN = {"name": "Toucan", "frame": "shell", "rings": [RING] * 4, "is_symmetrical": True}
 UPRIGHT, SIDEWAYS = (390, 844), (844, 390)
 

@@ -6,6 +6,7 @@ import sys
 
 sys.dont_write_bytecode = True
 from support import chromium
+from support.samples import ring
 
 # Scrolls to an element, and gives its size and how much of that can be seen in the window.
 MEASURE = """window.measure = it => {
@@ -26,7 +27,7 @@ UNREACHABLE = f"""[...document.querySelectorAll('{CONTROLS}')]
   .map(it => it.ariaLabel ?? it.innerText)"""
 
 # Its six rings lengthen the Load view, and its gaps add a notice to the silhouette.
-RING = {"feather": "pheasant", "sockets": 9, "colors": ["gold"], "left_length": 90, "center_length": 130, "right_length": 90}
+RING = ring("pheasant", 9, ["gold"], 90, 130, 90)
 BALD = {"name": "Toucan", "frame": "sunburst", "rings": [RING] * 6, "trimmings": ["medallion", "fringe", "lights", "collar"]}
 
 

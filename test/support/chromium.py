@@ -11,6 +11,10 @@ import tempfile
 import threading
 import time
 
+# Papers to print on, in inches.
+A4, LETTER, A4_SIDEWAYS, A5 = (8.27, 11.69), (8.5, 11), (11.69, 8.27), (5.83, 8.27)
+PAPERS = [A4, LETTER, A4_SIDEWAYS, A5]
+
 
 class Tab:
     def __init__(self, process, origin):
