@@ -77,39 +77,60 @@
   text-align: center;
 }
 
-/* On a tablet, the checks go under the stage. */
-@media screen and (max-width: 70rem) {
-  .workbench { grid-template: minmax(0, 1fr) auto / 22rem minmax(0, 1fr); }
+/* Only this file knows a sideways phone. A view adapts to one through the variables that are set
+   below, or the class not-sideways. */
+
+/* On a tablet, the checks go under the stage, and are packed to leave it room. */
+@media screen and (width <= 70rem) {
+  .workbench {
+    --checks-height: 38dvh;
+    --figure-columns: 2;
+    --figure-spacing: 0.25rem;
+    grid-template: minmax(0, 1fr) auto / 22rem minmax(0, 1fr);
+  }
+
   .editor { grid-row: span 2; }
 }
 
-/* On a phone, whichever way it's held, the page scrolls. */
-@media screen and (max-width: 50rem), screen and (max-width: 60rem) and (max-height: 30rem) {
+/* A phone is narrow, or a little wider and low. It has one column that scrolls. */
+@media screen and (width <= 50rem), screen and (width <= 60rem) and (height <= 30rem) {
   .app { height: auto; min-height: 100dvh; }
-  .workbench { display: flex; flex-direction: column; }
+
+  .workbench {
+    --checks-height: initial;
+    --figure-columns: initial;
+    --figure-spacing: initial;
+    display: flex;
+    flex-direction: column;
+  }
+
   .stage { order: -1; min-height: 60svh; }
   .stage [role="tablist"] { gap: 0 1.1rem; padding-inline: 0.6rem; }
   .stage [role="tab"] { font-size: 0.8rem; }
-}
 
-/* Upright, the dancer stays in view above the controls. */
-@media screen and (max-width: 50rem) and (orientation: portrait) {
-  .stage:has(.turntable) { position: sticky; top: 0; z-index: 2; min-height: 48svh; }
-  html:has(.turntable) { scroll-padding-top: 50svh; }
-}
+  /* Upright, the dancer stays in view above the controls. */
+  @media (orientation: portrait) {
+    .stage:has(.turntable) { position: sticky; top: 0; z-index: 2; min-height: 48svh; }
+    html:has(.turntable) { scroll-padding-top: 50svh; }
+  }
 
-/* Sideways, a picture takes what the screen has left between the tabs and its own buttons. */
-@media screen and (35rem < width <= 60rem) and (max-height: 30rem) {
-  .stage { --picture-height: max(200px, 100svh - 8rem); }
-  .stage .report .figure { flex-basis: 100%; min-height: 0; }
-  .figure .picture { max-width: 22rem; margin-inline: auto; }
-  .stage-bar .narrow-only { display: inline-flex; }
-  .top-bar .wide-only { display: none; }
+  /* Sideways, a picture has a row to itself, and the height that's left between the tabs and its
+     own buttons. The look's narrow-only and wide-only would take this for a wide screen. */
+  @media (width > 35rem) and (height <= 30rem) {
+    .stage {
+      --picture-height: max(200px, 100svh - 8rem);
+      --picture-row: 100%;
+      --tall-picture-width: 22rem;
+    }
+
+    .stage-bar .narrow-only { display: inline-flex; }
+    .not-sideways { display: none; }
+  }
 }
 
 @media print {
   @page { margin: 14mm; }
-  .top-bar, .editor, .checks, .stage-bar, .screen-only, .stage [role="tablist"] { display: none !important; }
+  .editor, .stage-bar, .screen-only, .stage [role="tablist"] { display: none !important; }
 
   .app, .workbench, .stage, .stage [role="tabpanel"] {
     display: block;

@@ -2,6 +2,7 @@
   display: grid;
   align-content: start;
   gap: 1.3rem;
+  max-height: var(--checks-height, none);
   padding: 1rem;
   overflow-y: auto;
   background: var(--panel);
@@ -30,27 +31,21 @@ strong { display: flex; align-items: center; gap: 0.5rem; font-size: 1.1rem; }
 .over b { color: var(--destructive); }
 .over .level { background: var(--destructive); }
 
-.figures { display: block; margin: 0; }
+.figures { display: block; columns: var(--figure-columns, auto); column-gap: 1.5rem; margin: 0; }
 
 .figures div {
   display: flex;
   align-items: baseline;
   justify-content: space-between;
   gap: 0.5rem;
-  padding: 0.55rem 0;
+  padding: var(--figure-spacing, 0.55rem) 0;
   border-top: 1px solid var(--line);
 }
 
 dd { margin: 0; font-size: 1.05rem; font-weight: 600; font-variant-numeric: tabular-nums; }
 
+/* Here they're under the stage, where there's width to spare. */
 @media (max-width: 70rem) {
   .checks { grid-template-columns: 1fr 1fr; gap: 0.75rem 1.5rem; border-top: 1px solid var(--line); }
   .outcome, .figures { grid-column: 1 / -1; }
-}
-
-/* A phone that's held sideways can be this wide too, but there the page scrolls. */
-@media (50rem < width <= 70rem) and (not ((width <= 60rem) and (height <= 30rem))) {
-  .checks { max-height: 38dvh; }
-  .figures { columns: 2; column-gap: 1.5rem; }
-  .figures div { padding: 0.25rem 0; }
 }

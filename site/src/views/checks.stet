@@ -6,7 +6,7 @@ import ../units { kilograms, meters }
 pub view Checks(review: Review, on.show_gaps) {
   workshop = review.workshop
 
-  <aside id="checks" class="checks" aria-label="Checks">
+  <aside id="checks" class="checks screen-only" aria-label="Checks">
     <div class="outcome">
       <div role="status"><Verdict review={review}/></div>
       if not review.gaps.is_empty() {

@@ -16,7 +16,7 @@ import ./plan { Thumbnail }
 pub view DesignsMenu() {
   <menus.Menu class="ghost" aria-label="Examples">
     view label() {
-      <Icon name={icons.sparkles}/><span class="wide-only">"Examples"</span>
+      <Icon name={icons.sparkles}/><span class="wide-only not-sideways">"Examples"</span>
     }
     for index, design in examples.all key index { <Choice design={design}/> }
   </menus.Menu>
@@ -40,10 +40,10 @@ pub view DesignsMenu() {
     multiple={false}
     on.files={for file in value { open_file(file) }}
   >
-    <Icon name={icons.folder_open}/><span class="wide-only">"Open a file"</span>
+    <Icon name={icons.folder_open}/><span class="wide-only not-sideways">"Open a file"</span>
   </uploads.FileButton>
   <button class="ghost" aria-label="Save a copy" on.click={save()}>
-    <Icon name={icons.download}/><span class="wide-only">"Save a copy"</span>
+    <Icon name={icons.download}/><span class="wide-only not-sideways">"Save a copy"</span>
   </button>
 }
 

@@ -1,5 +1,6 @@
 .report { display: flex; flex: 1; flex-wrap: wrap; gap: 0.5rem; padding: 0.5rem 1rem; }
-.figure { display: flex; flex: 4 1 16rem; min-height: 20rem; }
+.figure { display: flex; flex: 4 1 var(--picture-row, 16rem); min-height: var(--picture-height, 20rem); }
+.figure > :global(*) { max-width: var(--tall-picture-width, none); margin-inline: auto; }
 
 .parts {
   display: grid;

@@ -4,7 +4,7 @@ import ../state/studio
 import ./designs_menu { DesignsMenu }
 
 pub view TopBar() {
-  <header class="top-bar">
+  <header class="top-bar screen-only">
     <h1><Icon name={icons.feather}/>"Backpiece Designer"</h1>
     <input
       class="name"
