@@ -13,11 +13,13 @@ dl { display: flex; flex: 1 1 11rem; flex-direction: column; gap: 0.6rem; margin
   vertical-align: -0.1rem;
 }
 
-section :global(thead th:is(:nth-child(1), :nth-child(3))) { width: 23%; }
+/* Every ring's table has the same columns. */
+section :global(table) { table-layout: fixed; }
+section :global(th:is([aria-label="Socket"], [aria-label="Color"])) { width: 23%; }
 
 @media screen and (max-width: 30rem) {
   section :global(tr :is(th, td)) { padding-inline: 0.1rem; font-size: 0.75rem; }
-  section :global(div table) { table-layout: auto; }
+  section :global(table) { table-layout: auto; }
   .tick::before { content: none; }
 }
 

@@ -1,14 +1,11 @@
-dl { display: flex; flex-wrap: wrap; justify-content: space-between; gap: 1rem; margin: 0; font-size: 1.4rem; }
 h3 { --swatch-size: 1.5rem; display: flex; align-items: center; gap: 0.5rem; }
 
-/* The colors' columns line up, but one grows before it would cut off a number. */
-section :global(div table) { table-layout: auto; }
-section :global(thead th) { width: 8%; white-space: normal; }
-section :global(thead th:first-child) { width: 22%; }
-section :global(thead th:nth-child(5):nth-last-child(4)) { width: 13%; }
-section :global(thead th:nth-last-child(3)) { width: 10%; }
-section :global(thead th:nth-last-child(-n + 2)) { width: 15.5%; }
-section :global(td.wrap) { min-width: 0; overflow-wrap: normal; }
+/* These widths line up the colors' tables. */
+section :global(th) { width: 8%; white-space: normal; }
+section :global(th[aria-label="Plume"]) { width: 22%; }
+section :global(th[aria-label="From the store"]) { width: 13%; }
+section :global(th[aria-label="Bundle size"]) { width: 10%; }
+section :global(th:is([aria-label="Bundles"], [aria-label="Our count"])) { width: 15.5%; }
 .pile span, .length { white-space: nowrap; }
 small { display: block; font-size: 0.8rem; text-wrap: balance; }
 .too-few { color: var(--destructive); font-weight: 600; }
@@ -34,11 +31,11 @@ small { display: block; font-size: 0.8rem; text-wrap: balance; }
     }
 
     section :global(tbody tr td[data-label]) { padding: 0; border: 0; overflow: visible; text-align: left; }
-    section :global(td:first-child) { grid-column: 1 / -1; font-weight: 600; }
+    section :global(td[data-label="Plume"]) { grid-column: 1 / -1; font-weight: 600; }
     section :global(td[data-label="From the store"]) { grid-area: 3 / 1 / auto / -1; }
-    section :global(td:nth-last-child(-n + 2)) { grid-column: span 2; }
+    section :global(td:is([data-label="Bundles"], [data-label="Our count"])) { grid-column: span 2; }
 
-    section :global(td:not(:first-child)::before) {
+    section :global(td:not([data-label="Plume"])::before) {
       content: attr(data-label);
       display: block;
       color: var(--muted-foreground);
@@ -51,6 +48,5 @@ small { display: block; font-size: 0.8rem; text-wrap: balance; }
 
 /* Paper has the count that's in use, even while the field holds one that's refused. */
 @media print {
-  section :global(tr > :last-child) { display: none; }
+  section :global(:is(th[aria-label="Our count"], td[data-label="Our count"])) { display: none; }
 }
-

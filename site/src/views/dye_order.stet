@@ -8,7 +8,7 @@ import ../rules/review { Review }
 import ../rules/store { Pile }
 import ./dyes { Swatch }
 import ./field { Field }
-import ./sheet { Fact, Sheet }
+import ./sheet { Fact, Sheet, Totals }
 
 pub view DyeOrder(review: Review) {
   (order, workshop) = (review.order, review.workshop)
@@ -16,7 +16,7 @@ pub view DyeOrder(review: Review) {
   stored = order.lots().sum(lot => lot.from_store.sum(pile => pile.count))
 
   <Sheet title="Dye order" review={review}>
-    <dl>
+    <Totals>
       <Fact label="Dancers">{workshop.dancers.with_commas()}</Fact>
       <Fact label="Plumes worn">{order.for_group.with_commas()}</Fact>
       <Fact label="Spares, at {workshop.spare_percent}%">{order.spares.with_commas()}</Fact>
@@ -24,7 +24,7 @@ pub view DyeOrder(review: Review) {
       <Fact label={if sizes is [size] { "Bundles of {size}" } else { "Bundles" }}>
         {order.bundles.with_commas()}
       </Fact>
-    </dl>
+    </Totals>
     for bath in order.baths key bath.dye { <BathLots bath={bath} shows_store={stored > 0}/> }
     <p class="hint">
       "A bundle has one feather in one length, so each line is rounded up to whole bundles."
@@ -72,6 +72,7 @@ fn row_for(lot: Lot) -> Row {
 }
 
 view BathLots(bath: Bath, shows_store: Bool) {
+  // dye_order.css picks these out by their headings.
   live columns = [
     column("plume", "Plume", sortable: false, cell_class: "wrap"),
     column("per_fan", "In a fan", sortable: false),

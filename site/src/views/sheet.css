@@ -20,8 +20,9 @@
   color: var(--foreground);
 }
 
-/* Every table on a sheet has the same columns, and rows that are close enough to save paper. */
-article :global(table) { width: 100%; table-layout: fixed; }
+/* A column grows before it would cut off a number, and rows are close enough to save paper. */
+article :global(table) { width: 100%; }
+article :global(td.wrap) { min-width: 0; overflow-wrap: normal; }
 article :global(:is(th, td)) { height: auto; padding: 0.25rem 0.3rem; background: var(--background); }
 .paper :global(h3) { margin: 0 0 0.2rem; font-size: 1rem; break-after: avoid; }
 .paper :global(:is(section, tr)) { break-inside: avoid; }
@@ -39,6 +40,7 @@ header {
 
 hgroup p { margin: 0; font-size: 0.8rem; letter-spacing: 0.12em; text-transform: uppercase; }
 h2 { margin: 0; font: 700 2rem var(--font-heading); overflow-wrap: anywhere; }
+.totals { display: flex; flex-wrap: wrap; justify-content: space-between; gap: 1rem; margin: 0; font-size: 1.4rem; }
 dt { color: var(--muted-foreground); font-size: 0.8rem; }
 dd { margin: 0; font-weight: 600; }
 

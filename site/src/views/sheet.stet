@@ -36,6 +36,11 @@ view Basis(review: Review) {
   </ul>
 }
 
+// A row of large Facts.
+pub view Totals(children: view()) {
+  <dl class="totals">children()</dl>
+}
+
 pub view Fact(label: Str, children: view()) {
   <div class="fact"><dt>{label}</dt><dd>children()</dd></div>
 }

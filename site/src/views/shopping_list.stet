@@ -6,7 +6,7 @@ import ../rules/review { Review }
 import ../rules/shopping { Charge }
 import ../units { reais }
 import ./field { Field }
-import ./sheet { Fact, Sheet }
+import ./sheet { Fact, Sheet, Totals }
 
 data Row { item: Item, name: Text, amount: Text, price: Text, cost: Text }
 
@@ -45,6 +45,7 @@ fn row_for(charge: Charge) -> Row {
 }
 
 pub view ShoppingList(review: Review) {
+  // shopping_list.css picks these out by their headings.
   live columns = [
     column("name", "Item", sortable: false, cell_class: "wrap"),
     column("amount", "To buy", sortable: false, numeric: true, cell_class: "wrap"),
@@ -58,11 +59,11 @@ pub view ShoppingList(review: Review) {
   at_least = if @bill.unpriced > 0 { "at least " } else { "" }
 
   <Sheet title="Shopping list" review={review}>
-    <dl>
+    <Totals>
       <Fact label="Dancers">{review.workshop.dancers.with_commas()}</Fact>
       <Fact label="Total">"{at_least}{reais(@bill.total)}"</Fact>
       <Fact label="For a dancer">"{at_least}{reais(@bill.per_dancer)}"</Fact>
-    </dl>
+    </Totals>
     if @bill.unpriced > 0 {
       <p class="unpriced">"{@bill.unpriced.with_noun("line has", "lines have")} no price."</p>
     }
