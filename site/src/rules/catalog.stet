@@ -78,6 +78,8 @@ pub fn Feather.sold_lengths(self) -> List<Int> {
 // The plumes in a bundle are all alike, and are dyed together.
 pub data Stock { dye: Dye, feather: Feather, length: Int } where feather.is_sold_in(length)
 
+pub fn Stock.label(self) -> Text { "{@dye.label} {@feather.name}, {@length} cm" }
+
 // Something that's bought. Plumes are dyed afterward, so their color doesn't matter.
 pub type Item =
   | plume(feather: Feather, length: Int)
@@ -86,6 +88,18 @@ pub type Item =
   | wire
   | frame(Frame)
   | trimming(Trimming)
+
+// The name that every view and sheet gives it.
+pub fn Item.label(self) -> Text {
+  match self {
+    :plume(feather, length) => "{feather.label}, {length} cm"
+    :tip(tip) => "{tip.label} tip"
+    :socket => "Socket"
+    :wire => "Wire"
+    :frame(frame) => "{frame.label} frame"
+    :trimming(trimming) => trimming.label
+  }
+}
 
 pub Stock is Json
 pub Item is Json

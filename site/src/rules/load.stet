@@ -40,24 +40,24 @@ pub fn position(design: Design, ring: Int, radians: F64, radius: F64) -> Positio
 }
 
 // All that a fan is made of, in milligrams.
-pub spec fn materials(design: Design, weights: Weights) -> Int {
+pub spec fn fan_mass(design: Design, weights: Weights) -> Int {
   milligrams(:frame(design.frame), weights)
-    + range_list(0, design.rings.size).sum(ring => ring_materials(design, ring, weights))
+    + range_list(0, design.rings.size).sum(ring => ring_mass(design, ring, weights))
     + design.worn_trimmings().sum(trimming => milligrams(:trimming(trimming), weights))
 }
 
-spec fn ring_materials(design: Design, ring: Int, weights: Weights) -> Int {
-  wire_materials(design.frame, ring, weights)
-    + layout.ring_sockets(design, ring).sum(socket => socket_materials(socket, weights))
+spec fn ring_mass(design: Design, ring: Int, weights: Weights) -> Int {
+  wire_mass(design.frame, ring, weights)
+    + layout.ring_sockets(design, ring).sum(socket => socket_mass(socket, weights))
 }
 
 // A degree of wire is a little over 0.1745 mm long for each centimeter of its radius.
-spec fn wire_materials(frame: Frame, ring: Int, weights: Weights) -> Int {
+spec fn wire_mass(frame: Frame, ring: Int, weights: Weights) -> Int {
   radius = frame.hub_radius + ring * frame.ring_spacing
   radius * frame.degrees * 1745 * milligrams(:wire, weights) / 10_000_000
 }
 
-spec fn socket_materials(socket: Socket, weights: Weights) -> Int {
+spec fn socket_mass(socket: Socket, weights: Weights) -> Int {
   plume = socket.plume
   vane = plume.length * milligrams(:feather(plume.feather), weights)
   milligrams(:socket, weights)
@@ -67,7 +67,7 @@ spec fn socket_materials(socket: Socket, weights: Weights) -> Int {
 
 pub fn weight(design: Design, weights: Weights) -> Int {
   // Nothing is left out.
-  claim result * 1000 >= materials(design, weights)
+  claim result * 1000 >= fan_mass(design, weights)
 
   solid_parts(design, weights).sum(part => part.grams)
 }
@@ -92,7 +92,7 @@ pub fn parts(design: Design, headwind: Headwind, weights: Weights) -> List<Part>
 }
 
 fn solid_parts(design: Design, weights: Weights) -> List<Part> {
-  claim result.sum(part => part.grams) * 1000 >= materials(design, weights)
+  claim result.sum(part => part.grams) * 1000 >= fan_mass(design, weights)
   claim result.sum(part => part.pull) == standing_pull(design, weights)
 
   [frame_part(design.frame, weights)]
@@ -106,14 +106,13 @@ fn frame_part(frame: Frame, weights: Weights) -> Part {
 
 fn ring_parts(design: Design, weights: Weights) -> List<Part> {
   spec rings = range_list(0, design.rings.size)
-  claim result.sum(part => part.grams) * 1000
-    >= rings.sum(ring => ring_materials(design, ring, weights))
+  claim result.sum(part => part.grams) * 1000 >= rings.sum(ring => ring_mass(design, ring, weights))
   claim result.sum(part => part.pull) == rings.sum(ring => ring_part(design, ring, weights).pull)
 
   var all = List<Part>()
   for index in 0..design.rings.size {
     invariant all.sum(part => part.grams) * 1000
-      >= range_list(0, index).sum(ring => ring_materials(design, ring, weights))
+      >= range_list(0, index).sum(ring => ring_mass(design, ring, weights))
 
     all.push(ring_part(design, index, weights))
   }
@@ -136,7 +135,7 @@ fn hanging(source: Source, mass: Int, behind: Int) -> Part {
 }
 
 fn ring_part(design: Design, index: Int, weights: Weights) -> Part {
-  claim result.grams * 1000 >= ring_materials(design, index, weights)
+  claim result.grams * 1000 >= ring_mass(design, index, weights)
 
   sockets = layout.ring_sockets(design, index)
   wire = wire_milligrams(design.frame, index, weights)
@@ -150,7 +149,7 @@ fn ring_part(design: Design, index: Int, weights: Weights) -> Part {
 
 fn wire_milligrams(frame: Frame, ring: Int, weights: Weights) -> Int {
   require 0 <= ring < max_rings
-  claim result >= wire_materials(frame, ring, weights)
+  claim result >= wire_mass(frame, ring, weights)
 
   rounded_up(layout.wire_length(frame, ring) * (F64(milligrams(:wire, weights)) / 100.0))
 }

@@ -47,7 +47,7 @@ pub type Review {
   // Whatever the estimates say, nobody carries more than the limit by the workshop's weights, and
   // a ready design doesn't rely on the wind to ease its pull.
   claim if @is_ready {
-    load.materials(@design, @materials.weights) <= @workshop.weight_limit * 1000
+    load.fan_mass(@design, @materials.weights) <= @workshop.weight_limit * 1000
   }
   claim if @is_ready {
     load.standing_pull(@design, @materials.weights) <= @workshop.pull_limit

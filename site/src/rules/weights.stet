@@ -1,6 +1,6 @@
 // What each material weighs: the workshop's own figure if it has given one, and otherwise a guess.
 import json { Json }
-import ./catalog { Feather, Frame, Tip, Trimming }
+import ./catalog { Feather, Frame, Item, Tip, Trimming }
 import ./design { Design }
 
 // Wire is weighed by the meter, and a feather by its longest plume.
@@ -12,22 +12,25 @@ pub Material is Json
 pub type Centigrams = Int where 1 <= it <= 1_000_000
 pub type Weights = Map<Material, Centigrams>
 
-pub fn Material.label(self) -> Text {
+// What's put on the scales.
+fn Material.item(self) -> Item {
   match self {
-    :frame(frame) => "{frame.label} frame"
-    :wire => "Wire, a meter"
-    :socket => "Socket"
-    :feather(feather) => "{feather.label}, {feather.longest} cm"
-    :tip(tip) => "{tip.label} tip"
-    :trimming(trimming) => trimming.label
+    :frame(frame) => :frame(frame)
+    :wire => :wire
+    :socket => :socket
+    :feather(feather) => :plume(feather, feather.longest)
+    :tip(tip) => :tip(tip)
+    :trimming(trimming) => :trimming(trimming)
   }
+}
+
+pub fn Material.label(self) -> Text {
+  if self == :wire { "{@item().label()}, a meter" } else { @item().label() }
 }
 
 pub fn Material.short_name(self) -> Text {
   match self {
-    :frame(frame) => "{frame.label.lower_ascii()} frame"
-    :wire => "wire"
-    :socket => "socket"
+    :frame(_) | :wire | :socket => @item().label().lower_ascii()
     :feather(feather) => feather.name
     :tip(tip) => tip.name
     :trimming(trimming) => trimming.name

@@ -44,21 +44,21 @@ pub view ColorSequence(index: Int, ring: Ring) {
     </header>
     <Sortable
       class="sequence"
-      items={ordering.entries(ring.colors)}
-      id={entry => entry.id}
-      name={entry => entry.item.label}
+      items={ordering.keyed(ring.colors)}
+      id={keyed => keyed.id}
+      name={keyed => keyed.item.label}
       label="Color sequence"
       flow={:across}
       on.move={move(value.from.index, value.to.index)}
     >
-      view row(entry) {
+      view row(keyed) {
         <button
           class="plain"
-          aria-label="Color {entry.index + 1}, {entry.item.label}"
-          aria-pressed={entry.index == @chosen}
-          on.click={@picked = entry.index}
+          aria-label="Color {keyed.index + 1}, {keyed.item.label}"
+          aria-pressed={keyed.index == @chosen}
+          on.click={@picked = keyed.index}
         >
-          <Swatch dye={entry.item}/>
+          <Swatch dye={keyed.item}/>
         </button>
       }
     </Sortable>

@@ -129,9 +129,6 @@ view Bundles(row: Row) {
 
 view CountField(stock: Stock) {
   <div class="count">
-    <Field
-      entry={:own_count(stock)}
-      label="Our count of {stock.dye.label} {stock.feather.name}, {stock.length} cm"
-    />
+    <Field entry={:own_count(stock)} label="Our count of {stock.label()}"/>
   </div>
 }

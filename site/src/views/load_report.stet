@@ -1,6 +1,7 @@
 // Shows where the weight and the backward pull come from.
 import fields
 import extra/data_table { column }
+import ../rules/catalog { Item }
 import ../rules/load { Source }
 import ../rules/review { Review }
 import ./guesses { Guesses }
@@ -43,9 +44,9 @@ fn rows(review: Review) -> List<Row> {
 
 fn name_of(source: Source, review: Review) -> Text {
   match source {
-    :frame => "{review.design.frame.label} frame"
+    :frame => Item.frame(review.design.frame).label()
     :ring(index) => "Ring {index + 1}, {review.design.rings[index].feather.name}"
-    :trimming(trimming) => trimming.label
+    :trimming(trimming) => Item.trimming(trimming).label()
     :wind => "Headwind"
   }
 }

@@ -1,14 +1,14 @@
 // Adapts a list whose items have no ids, and may repeat, to extra/sortable.
 import json { Json }
 
-// An entry's id follows its item through a move, which keeps the focus with the row that moved.
-pub data Entry<T> { id: Text, index: Int, item: T }
+// The id follows its item through a move, which keeps the focus with the row that moved.
+pub data Keyed<T> { id: Text, index: Int, item: T }
 
-pub fn entries<T: Json + Equal + Copy>(items: [T]) -> List<Entry<T>> {
+pub fn keyed<T: Json + Equal + Copy>(items: [T]) -> List<Keyed<T>> {
   List.filled_by(items.size, index => {
     item = items[index]
     repeats = items[..index].count(other => other == item)
-    Entry { id: "{json.encode(item)} {repeats}", index, item }
+    Keyed { id: "{json.encode(item)} {repeats}", index, item }
   })
 }
 
@@ -18,5 +18,5 @@ pub fn moved<T>(take items: List<T>, from: Int, to: Int) -> List<T> {
   items
 }
 
-expect entries([7, 8, 7]).map(entry => entry.id) == ["7 0", "8 0", "7 1"]
+expect keyed([7, 8, 7]).map(it => it.id) == ["7 0", "8 0", "7 1"]
 expect moved([1, 2, 3], 0, 2) == [2, 3, 1]

@@ -10,5 +10,5 @@ h2 small { color: var(--muted-foreground); font: 0.8rem var(--font-sans); letter
 .choose b { width: 1.2rem; color: var(--gold); }
 .choose span { margin-right: auto; }
 
-.materials { display: grid; grid-template-columns: 1.05fr 1.1fr 0.9fr; gap: 0.4rem; margin-bottom: 0.3rem; }
-.materials select { width: 100%; min-width: 0; }
+.choices { display: grid; grid-template-columns: 1.05fr 1.1fr 0.9fr; gap: 0.4rem; margin-bottom: 0.3rem; }
+.choices select { width: 100%; min-width: 0; }

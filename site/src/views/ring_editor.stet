@@ -41,13 +41,13 @@ pub view RingEditor() {
     </header>
     <Sortable
       class="rings"
-      items={ordering.entries(rings)}
-      id={entry => entry.id}
-      name={entry => "Ring {entry.index + 1}"}
+      items={ordering.keyed(rings)}
+      id={keyed => keyed.id}
+      name={keyed => "Ring {keyed.index + 1}"}
       label="Rings in order"
       on.move={move(value.from.index, value.to.index)}
     >
-      view row(entry) { <RingRow index={entry.index} ring={entry.item}/> }
+      view row(keyed) { <RingRow index={keyed.index} ring={keyed.item}/> }
     </Sortable>
   </div>
   <RingControls key={@chosen} index={@chosen} ring={rings[@chosen]}/>
@@ -74,7 +74,7 @@ view RingRow(index: Int, ring: Ring) {
 view RingControls(index: Int, ring: Ring) {
   <div class="group">
     <h2>"Ring {index + 1}"</h2>
-    <Materials index={index} ring={ring}/>
+    <PlumeChoices index={index} ring={ring}/>
     <Slider
       label="Plumes"
       amount={ring.sockets}
@@ -96,8 +96,8 @@ view RingControls(index: Int, ring: Ring) {
   }
 }
 
-view Materials(index: Int, ring: Ring) {
-  <div class="materials">
+view PlumeChoices(index: Int, ring: Ring) {
+  <div class="choices">
     <label>
       "Feather"
       <select value={ring.feather} on.change={studio.change(it => it.rings[index].feather = value)}>

@@ -12,17 +12,6 @@ data Row { item: Item, name: Text, amount: Text, price: Text, cost: Text }
 
 pub Row is fields.Fields
 
-fn name_of(item: Item) -> Text {
-  match item {
-    :plume(feather, length) => "{feather.label}, {length} cm"
-    :tip(tip) => "{tip.label} tip"
-    :socket => "Socket"
-    :wire => "Wire"
-    :frame(frame) => "{frame.label} frame"
-    :trimming(trimming) => trimming.label
-  }
-}
-
 table price_unit(item: Item) -> Str {
   :plume(_, _) => "a plume"
   :wire        => "a meter"
@@ -33,7 +22,7 @@ fn row_for(charge: Charge) -> Row {
   line = charge.line
   Row {
     item: line.item,
-    name: name_of(line.item),
+    name: line.item.label(),
     amount: match line.item {
       :plume(_, _) => "{line.count.with_noun("bundle", "bundles")} of {line.size.with_commas()}"
       :wire => "{line.count.with_commas()} m"
@@ -88,7 +77,7 @@ pub view ShoppingList(review: Review) {
 // Paper has the price that's in use, even while the field holds one that's refused.
 view Price(item: Item, printed: Str) {
   <div class="price screen-only">
-    <Field entry={:detail(:price(item))} label="Price of {name_of(item)}" unit={price_unit(item)}>
+    <Field entry={:detail(:price(item))} label="Price of {item.label()}" unit={price_unit(item)}>
       "R$"
     </Field>
   </div>

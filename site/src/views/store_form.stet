@@ -14,8 +14,6 @@ data Row { name: Text, stock: Stock }
 
 pub Row is fields.Fields
 
-fn name_of(stock: Stock) -> Text { "{stock.dye.label} {stock.feather.name}, {stock.length} cm" }
-
 pub view StoreForm() {
   live columns = [
     column("name", "Plume", sortable: false, cell_class: "wrap"),
@@ -23,7 +21,7 @@ pub view StoreForm() {
   ]
   live rows = facts.materials.store.keys()
     .sorted_by(stock => (Int(stock.dye), Int(stock.feather), stock.length))
-    .map(stock => Row { name: name_of(stock), stock })
+    .map(stock => Row { name: stock.label(), stock })
   live table =
     data_table.table(@rows, row => row.name, @columns, Query { page_size: max(1, @rows.size) })
 
@@ -50,8 +48,8 @@ pub view StoreForm() {
 
 view StoredCount(stock: Stock) {
   <div class="count">
-    <div><Field entry={:detail(:stored(stock))} label="Count of {name_of(stock)}"/></div>
-    <button class="ghost small icon" aria-label="Remove {name_of(stock)}" on.click={remove(stock)}>
+    <div><Field entry={:detail(:stored(stock))} label="Count of {stock.label()}"/></div>
+    <button class="ghost small icon" aria-label="Remove {stock.label()}" on.click={remove(stock)}>
       <Icon name={icons.trash_2}/>
     </button>
   </div>
@@ -60,7 +58,7 @@ view StoredCount(stock: Stock) {
 // Undo doesn't cover the store, so the toast has what's needed to put a count back.
 fn remove(stock: Stock) {
   count = facts.materials.store.get(stock) else return
-  toasts.show("Removed {name_of(stock)}. Its count was {count}.")
+  toasts.show("Removed {stock.label()}. Its count was {count}.")
   facts.change_materials(it => it.store.swap_remove(stock))
 }
 
