@@ -1,4 +1,5 @@
 // Turns one fan's sockets into the bundles to dye for the whole group.
+import fields
 import ./catalog { Dye, Stock, length_step }
 import ./design { OwnCount, OwnCounts }
 import ./layout { Plume, Socket }
@@ -23,6 +24,16 @@ pub data Lot {
   bundles: Int,
   from_store: List<Pile>,
 } where bundles >= 0
+
+pub Lot is fields.Fields
+
+// What became of the workshop's own count.
+pub type OwnCountUse = not_given | ordered | too_few(Int)
+
+pub fn Lot.own_count_use(self) -> OwnCountUse {
+  count = @own_count else return :not_given
+  if count == @bundles { :ordered } else { :too_few(count) }
+}
 
 // The plumes that a lot brings to the bench.
 spec fn supply(lot: Lot) -> Int { lot.bundles * lot.bundle_size + store.total(lot.from_store) }

@@ -1,11 +1,8 @@
 // The bundles to dye in each color, for the whole group.
-import fields
 import extra/data_table { Query, column }
 import ../rules/bundles { Bath, Lot }
 import ../rules/catalog { Stock }
-import ../rules/design { OwnCount }
 import ../rules/review { Review }
-import ../rules/store { Pile }
 import ./dyes { Swatch }
 import ./field { Field }
 import ./sheet { Fact, Sheet, Totals }
@@ -31,7 +28,7 @@ pub view DyeOrder(review: Review) {
       if stored > 0 {
         " Stored plumes are already dyed, and longer ones are cut to size."
       }
-      if order.lots().any(lot => lot.own_count is some(count) and count < lot.bundles) {
+      if order.lots().any(lot => lot.own_count_use() is :too_few(_)) {
         " Where our count is too few for the group and its spares, the page's is ordered."
       }
       <span class="screen-only">
@@ -41,50 +38,21 @@ pub view DyeOrder(review: Review) {
   </Sheet>
 }
 
-data Row {
-  stock: Stock,
-  plume: Text,
-  per_fan: Int,
-  for_group: Int,
-  spares: Int,
-  stored: List<Pile>,
-  size: Int,
-  fewest: Int,
-  own_count: OwnCount?,
-  bundles: Int,
-}
-
-pub Row is fields.Fields
-
-fn row_for(lot: Lot) -> Row {
-  Row {
-    stock: lot.stock,
-    plume: "{lot.stock.feather.label}, {lot.stock.length} cm",
-    per_fan: lot.per_fan,
-    for_group: lot.for_group,
-    spares: lot.spares,
-    stored: lot.from_store,
-    size: lot.bundle_size,
-    fewest: lot.fewest,
-    own_count: lot.own_count,
-    bundles: lot.bundles,
-  }
-}
-
 view BathLots(bath: Bath, shows_store: Bool) {
   // dye_order.css picks these out by their headings.
   live columns = [
-    column("plume", "Plume", sortable: false, cell_class: "wrap"),
+    column("plume", "Plume", cell_class: "wrap", has_data: false),
     column("per_fan", "In a fan", sortable: false),
     column("for_group", "Group", sortable: false),
     column("spares", "Spares", sortable: false),
     column("store", "From the store", numeric: true, cell_class: "wrap", has_data: false),
-    column("size", "Bundle size", sortable: false),
+    column("bundle_size", "Bundle size", sortable: false),
     column("bundles", "Bundles", sortable: false, cell_class: "wrap"),
     column("own_count", "Our count", sortable: false, cell_class: "wrap"),
   ].filter(it => shows_store or it.field != "store")
-  live rows = bath.lots.map(row_for)
-  live table = data_table.table(@rows, row => row.plume, @columns, Query { page_size: @rows.size })
+  live table = data_table.table(bath.lots, lot => lot.stock.label(), @columns, Query {
+    page_size: bath.lots.size,
+  })
 
   <section>
     <h3>
@@ -92,38 +60,41 @@ view BathLots(bath: Bath, shows_store: Bool) {
       "{bath.dye.label}: {bath.bundles().with_noun("bundle", "bundles")}"
     </h3>
     <data_table.Table table={@table} label="{bath.dye.label} bundles" cards={false}>
-      view cell(row, field) {
+      view cell(lot, field) {
         match field {
           "plume" => {
-            "{row.stock.feather.label}, "<span class="length">"{row.stock.length} cm"</span>
+            "{lot.stock.feather.label}, "<span class="length">"{lot.stock.length} cm"</span>
           }
           "store" => {
-            if row.stored.is_empty() { "0" }
-            for pile in row.stored key pile.stock.length {
+            if lot.from_store.is_empty() { "0" }
+            for pile in lot.from_store key pile.stock.length {
               <div class="pile">
                 <span>"{pile.count.with_commas()} of"</span>" "<span>"{pile.stock.length} cm"</span>
               </div>
             }
           }
-          "bundles" => <Bundles row={row}/>
-          "own_count" => <CountField stock={row.stock}/>
-          else => "{@table.cell_text(row, field).with_commas()}"
+          "bundles" => <Bundles lot={lot}/>
+          "own_count" => <CountField stock={lot.stock}/>
+          else => "{@table.cell_text(lot, field).with_commas()}"
         }
       }
     </data_table.Table>
   </section>
 }
 
-view Bundles(row: Row) {
-  is_ours = row.own_count == row.bundles
+view Bundles(lot: Lot) {
+  ordered = lot.bundles.with_commas()
 
-  <b>
-    if is_ours { "ours: " } {row.bundles.with_commas()}
-  </b>
-  if is_ours {
-    <small>"page's: {row.fewest.with_commas()}"</small>
-  } else if row.own_count is some(count) {
-    <small class="too-few">"our {count.with_commas()} is too few"</small>
+  match lot.own_count_use() {
+    :not_given => <b>{ordered}</b>
+    :ordered => {
+      <b>"ours: " {ordered}</b>
+      <small>"page's: {lot.fewest.with_commas()}"</small>
+    }
+    :too_few(count) => {
+      <b>{ordered}</b>
+      <small class="too-few">"our {count.with_commas()} is too few"</small>
+    }
   }
 }
 
