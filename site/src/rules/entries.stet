@@ -1,17 +1,19 @@
 // Each number that's typed into a field, and what that field accepts.
 import ./catalog { Stock }
+import ./design { OwnCount }
 import ./details { Detail }
 import ./notation { Notation }
 import ./settings { Setting }
 
-// A setting or a detail belongs to the workshop, and a count of bundles to the design.
-pub type Entry = setting(Setting) | detail(Detail) | own_count(Stock)
+// A setting or a detail belongs to the workshop, and a count of bundles to the design. A count
+// comes with its line's number, so that hundreds of fields needn't each follow the whole design.
+pub type Entry = setting(Setting) | detail(Detail) | own_count(stock: Stock, in_use: OwnCount?)
 
-pub fn Entry.is_the_workshops(self) -> Bool { self is not :own_count(_) }
+pub fn Entry.is_the_workshops(self) -> Bool { self is not :own_count(_, _) }
 
 // A mistake goes back to the number from before this typing. But one that's typed over a count goes
 // back to that count, even if the field wasn't left in between.
-pub fn Entry.keeps_typed_over(self) -> Bool { self is :own_count(_) }
+pub fn Entry.keeps_typed_over(self) -> Bool { self is :own_count(_, _) }
 
 // A decimal's ends are in hundredths. They're those of the type that the number is kept in.
 type Rule { notation: Notation, least: Int, most: Int, may_be_blank: Bool }
@@ -38,7 +40,7 @@ table rule_for(entry: Entry) -> Rule {
   :detail(:bundle_size(_)) => optional(:whole, 1, 1000)
   :detail(:stored(_))      => required(:whole, 1, 1_000_000)
   :detail(:price(_))       => optional(:strict_decimal, 0, 10_000_000)
-  :own_count(_)            => optional(:seven_digits, 0, 9_999_999)
+  :own_count(_, _)         => optional(:seven_digits, 0, 9_999_999)
 }
 
 pub type Reading = number(Int) | blank

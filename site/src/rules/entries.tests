@@ -1,4 +1,3 @@
-import ./design { OwnCount }
 import ./materials { Materials, blank }
 import ./workshop { Workshop }
 
@@ -137,7 +136,7 @@ test "a detail leaves the others alone" (detail: Detail, other: Detail, material
 }
 
 test "a count of bundles is a whole number of up to seven digits" (stock: Stock) {
-  entry = Entry.own_count(stock)
+  entry = Entry.own_count(stock, none)
   for (text, count) in [("0", 0), (" 15 ", 15), ("015", 15), ("9999999", 9_999_999)] {
     expect entry.read(text) == some(:number(count)) and OwnCount.of(count) is not none
   }

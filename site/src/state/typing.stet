@@ -8,7 +8,7 @@ pub fn in_use(entry: Entry) -> Text {
   match entry {
     :setting(setting) => setting.text_in(facts.workshop)
     :detail(detail) => detail.text_in(facts.materials)
-    :own_count(stock) => studio.design.own_counts.get(stock)?.text() else ""
+    :own_count(_, count) => count?.text() else ""
   }
 }
 
@@ -21,8 +21,8 @@ pub fn put(entry: Entry, text: Str) {
     (:setting(_), :blank) => panic("no setting may be blank")
     (:detail(detail), :number(number)) => facts.change_materials(it => detail.set(edit it, number))
     (:detail(detail), :blank) => facts.change_materials(it => detail.clear(edit it))
-    (:own_count(stock), :number(count)) => studio.adjust(it => it.set_own_count(stock, count))
-    (:own_count(stock), :blank) => studio.adjust(it => it.set_own_count(stock, none))
+    (:own_count(stock, _), :number(count)) => studio.adjust(it => it.set_own_count(stock, count))
+    (:own_count(stock, _), :blank) => studio.adjust(it => it.set_own_count(stock, none))
   }
 }
 

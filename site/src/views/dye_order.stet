@@ -1,7 +1,6 @@
 // The bundles to dye in each color, for the whole group.
 import extra/data_table { Query, column }
 import ../rules/bundles { Bath, Lot }
-import ../rules/catalog { Stock }
 import ../rules/review { Review }
 import ./dyes { Swatch }
 import ./field { Field }
@@ -74,7 +73,7 @@ view BathLots(bath: Bath, shows_store: Bool) {
             }
           }
           "bundles" => <Bundles lot={lot}/>
-          "own_count" => <CountField stock={lot.stock}/>
+          "own_count" => <CountField lot={lot}/>
           else => "{@table.cell_text(lot, field).with_commas()}"
         }
       }
@@ -98,8 +97,8 @@ view Bundles(lot: Lot) {
   }
 }
 
-view CountField(stock: Stock) {
+view CountField(lot: Lot) {
   <div class="count">
-    <Field entry={:own_count(stock)} label="Our count of {stock.label()}"/>
+    <Field entry={:own_count(lot.stock, lot.own_count)} label="Our count of {lot.stock.label()}"/>
   </div>
 }
