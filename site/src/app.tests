@@ -1,7 +1,8 @@
 import json
-import test_tabs { css, open_blank_tab }
+import test_tabs { css, open_blank_tab, open_tab }
 import ./helpers {
-  add_to_store, enter, expect_bundles, open_with, sheet_values, two_tone, unfold, weight,
+  add_to_store, enter, expect_bundles, figures, lines_under, loads, open_with, sheet_facts,
+  sheet_values, two_tone, unfold, weight,
 }
 import ./rules/catalog { Item, Trimming }
 import ./rules/design { Design, Ring }
@@ -11,6 +12,37 @@ import ./rules/samples { every_stock, five_plumes, largest_order }
 import ./rules/weights { all_materials }
 
 with test_tabs
+
+test "the example in README.md goes just as it says" {
+  set_time_limit(120s)
+  verdict = css(".checks .verdict")
+  tab = open_tab("/?show=silhouette")
+  expect tab.texts(verdict) == ["Ready to make"] and loads(tab) == ["4.07 kg", "2.93 kg"]
+  expect figures(tab)[4..] == ["Plumes for 80 dancers 7,680", "Bundles, with spares 178"]
+
+  tab.type("Design name", "Toucan")
+  for step in ["3 29 ostrich", "Color 4, Violet", "Change to Emerald"] { tab.click(step) }
+  enter(tab, "Dancers", "40")
+  expect figures(tab).last() == "Bundles, with spares 93"
+  enter(tab, "Weight limit", "4")
+  expect tab.texts(verdict) == ["Not ready It weighs 0.07 kg too much."]
+  for step in ["Frame & trim", "Gold medallion"] { tab.click(step) }
+  expect tab.texts(verdict) == ["Ready to make"] and loads(tab) == ["3.75 kg", "2.77 kg"]
+
+  tab.click("Assembly card")
+  expect tab.texts(css("h3, tbody tr"))[..3] == [
+    "Ring 4: 29 pheasant plumes with crystal tips, 51 cm from the hub",
+    "C 0.0° Gold 100 cm 100 cm 1",
+    "L1 + R1 7.9° Scarlet 80 cm 78 cm 2",
+  ]
+  tab.click("Print the assembly card")
+
+  tab.click("Dye order")
+  expect sheet_facts(tab)[1..] == ["Plumes worn 3,840", "Spares, at 10% 384", "Bundles of 50 93"]
+  expect tab.is_visible("Emerald: 6 bundles")
+  expect lines_under(tab, :emerald) == ["Ostrich, 60 cm 6 240 24 50 6"]
+  tab.click("Print the dye order")
+}
 
 test "every view fits a phone" {
   set_time_limit(120s)
